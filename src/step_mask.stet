@@ -49,7 +49,9 @@ pub fn runs(mask: U128) -> List<Run> {
   }
 
   // They're in order, and no two could be joined.
-  claim every i in 1..result.size { result[i - 1].last + 1 < result[i].first }
+  claim every j in 0..result.size {
+    every i in 0..j { result[i].last + 1 < result[j].first }
+  }
 
   var found = List<Run>()
   for step in 0..width {
