@@ -1,0 +1,107 @@
+// Reads the layout of a legacy file, which README.md describes. Reading never fails: a line that
+// makes no sense is kept with its specimen, for the report.
+import u128 { U128 }
+import ./fits
+import ./step_mask
+
+pub data Fit {
+  kind: fits.Kind,
+  name: [u8],
+  mask: U128?,  // none if the line has no valid mask
+}
+
+pub type Content = comment | specimen(name: [u8]) | step(name: [u8]) | fit(Fit) | unknown
+
+// `bytes` is the line as it was written, with its ending, so that it can be copied exactly.
+pub data Line { number: Int, bytes: [u8], content: Content }
+
+// A `specimen` line, and all that follows it up to the next one.
+pub data Entry { name: [u8], lines: List<Line> }
+
+// A well-formed specimen has just one entry.
+pub data Specimen { name: [u8], entries: List<Entry> }
+
+pub data File {
+  byte_order_mark: [u8],
+  preamble: List<Line>,       // the lines before the first specimen
+  specimens: List<Specimen>,  // one for each name, in the order of the file
+}
+
+const utf8_mark = "\u{feff}"
+const line_breaks = ascii_set("\r\n")
+const blanks = ascii_set(" \t")
+
+pub fn parse(bytes: [u8]) -> File {
+  mark_size = if bytes.starts_with(utf8_mark) { utf8_mark.size } else { 0 }
+  var preamble = List<Line>(), entries = List<Entry>()
+  for index, written in split_lines(bytes[mark_size..]) {
+    line = Line { number: index + 1, bytes: written, content: parse_line(written.trim()) }
+    if line.content is :specimen(name) { entries.push(Entry { name, lines: [] }) }
+    if entries.is_empty() {
+      preamble.push(line)
+    } else {
+      entries[entries.size - 1].lines.push(line)
+    }
+  }
+
+  File { byte_order_mark: bytes[..mark_size], preamble, specimens: group_by_name(entries) }
+}
+
+fn group_by_name(take entries: List<Entry>) -> List<Specimen> {
+  var specimens = List<Specimen>(), places = Map<List<u8>, Size>()
+  for entry in take entries {
+    if places.get(entry.name) is some(place) {
+      specimens[place].entries.push(entry)
+    } else {
+      places[entry.name] = specimens.size
+      specimens.push(Specimen { name: entry.name, entries: [entry] })
+    }
+  }
+
+  specimens
+}
+
+// Each line keeps its ending, which is LF, CR LF, or the lone CR of the classic Mac.
+fn split_lines(bytes: [u8]) -> List<[u8]> {
+  var lines = List<[u8]>(), rest = bytes
+  while not rest.is_empty() {
+    size = match rest.find_in(line_breaks) {
+      some(at) => if rest[at..].starts_with("\r\n") { at + 2 } else { at + 1 }
+      none => rest.size
+    }
+
+    lines.push(rest[..size])
+    rest = rest[size..]
+  }
+
+  lines
+}
+
+fn parse_line(line: [u8]) -> Content {
+  if line.is_empty() or line.starts_with("#") { return :comment }
+  (keyword, rest) = cut_word(line)
+  if keyword == "specimen".bytes { return :specimen(rest) }
+
+  (name, details) = rest.cut(':')
+  if keyword == "step".bytes { return :step(name.trim()) }
+
+  kind = fits.Kind.all.first_where(kind => kind.name.bytes == keyword) else return :unknown
+  if name.trim().is_empty() { return :unknown }
+  :fit(Fit {
+    kind,
+    name: name.trim(),
+    mask: if details is some(text) { parse_mask(text) } else { none },
+  })
+}
+
+// Reads what follows a fit's colon, as in " mask 0x3c".
+fn parse_mask(details: [u8]) -> U128? {
+  (keyword, hex) = cut_word(details.trim())
+  if keyword != "mask".bytes { return none }
+  step_mask.from_hex(if hex.starts_with("0x") or hex.starts_with("0X") { hex[2..] } else { hex })
+}
+
+fn cut_word(text: [u8]) -> ([u8], [u8]) {
+  end = text.find_in(blanks) else text.size
+  (text[..end], text[end..].trim())
+}

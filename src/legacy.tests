@@ -1,0 +1,30 @@
+test "each kind of line" {
+  expect parse_line(each("", "# specimen A")) is :comment
+  expect parse_line("specimen \t SV 01:a") == :specimen("SV 01:a")
+  expect parse_line(each("step 10 mT", "step 10 mT : 351.2 54.1 12:30")) == :step("10 mT")
+  expect parse_line(
+    each("line high T: mask 3c", "line\thigh T :mask  0x3C", "line high T: mask 0X3c")
+  ) == :fit(Fit { kind: :line, name: "high T", mask: U128 { low: 0x3c } })
+  expect parse_line(each("specimens 2", "lien A: mask 3", "line : mask 3", "plane")) is :unknown
+}
+
+test "a fit with no valid mask is still a fit" {
+  details = each("", ":", ": mask", ": mask 0x", ": mask 3 c", ": 3c", ": steps 20")
+  expect parse_line("plane A{details}") == :fit(Fit { kind: :plane, name: "A", mask: none })
+}
+
+test "lines end in any of three ways, and keep their endings" {
+  expect split_lines("a\r\nb\rc\n\nd").join("|") == "a\r\n|b\r|c\n|\n|d".bytes
+  expect split_lines("").is_empty()
+}
+
+test "splitting loses no byte" (bytes: List<u8>) { expect split_lines(bytes).join("") == bytes }
+
+test "lines belong to the specimen above them, and a repeated name is one specimen" {
+  file = parse("\u{feff}# site\nspecimen A\nstep NRM\nspecimen B\nspecimen A\n?\n")
+  expect file.byte_order_mark.size == 3
+  expect file.preamble == [Line { number: 1, bytes: "# site\n", content: :comment }]
+  expect file.specimens.map(specimen => specimen.name).join(" ") == "A B".bytes
+  expect file.specimens[0].entries.map(entry => entry.lines.map(line => line.number))
+    == [[2, 3], [5, 6]]
+}
