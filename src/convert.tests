@@ -1,0 +1,62 @@
+const steps = "step NRM: 351.2 54.1\nstep 10 mT\nstep 20 mT\nstep 60 mT\n"
+
+fn contents(text: [u8]) -> List<u8>? { file(legacy.parse(text)).contents() }
+
+// Each problem of the rejected specimens, as its line number and reason.
+fn problems(text: Str) -> List<(Int, Reason)> {
+  file(legacy.parse(text)).rejected
+    .flat_map(specimen => specimen.problems)
+    .map(problem => (problem.line.number, problem.reason))
+}
+
+test "masks become ranges, and the rest is copied" {
+  expect contents("# site\nspecimen A\n{steps}\n  line L: mask 0f \nplane P: mask d") == concat([
+    "# site\nspecimen A\n{steps}\n  line L: steps NRM through 60 mT \n",
+    "plane P: steps NRM; 20 mT through 60 mT",
+  ])
+}
+
+test "line endings and encodings are kept" {
+  end = each("\n", "\r\n", "\r")
+  (mark, degree) = each(("\u{feff}", copy "°".bytes), ("", [0xb0]))
+  start = concat(["{mark}specimen A{end}step 100 ", degree, "C{end}line L: "])
+  expect contents(concat([start, "mask 1{end}"])) == concat([start, "steps 100 ", degree, "C{end}"])
+}
+
+test "one bad fit keeps its whole specimen out, and no other" {
+  text = "specimen A\n{steps}line good: mask 3\nline bad: mask 9\nspecimen B\n{steps}"
+  expect contents(text) == concat(["specimen B\n{steps}"])
+  expect problems(text) is [(7, :gaps(_, missing))] and missing.join("|") == "10 mT|20 mT".bytes
+}
+
+test "every problem of a specimen is found" {
+  text = "specimen A\n{steps}line a: mask 0\nplane b: mask 20\nline c: mask z\nstep x;y\nhm\n"
+  expect problems(text) is [
+    (6, :no_steps(_)),
+    (7, :overreach(_, 6, 5)),
+    (8, :invalid_mask(_)),
+    (9, :unusable_step_name),
+    (10, :unknown_line),
+  ]
+
+  expect contents(text) is none
+}
+
+test "a specimen needs a name of its own" {
+  expect problems("specimen\nspecimen\n") is [(1, :unnamed_specimen), (2, :unnamed_specimen)]
+  text = "specimen A\n{steps}specimen A\nline L: mask 1\n"
+  expect problems(text) is [(6, :repeated_specimen(1)), (7, :overreach(_, 1, 0))]
+  expect file(legacy.parse(text)).rejected.size == 1
+  expect contents(text) is none
+}
+
+test "a fit before the first specimen isn't copied" {
+  text = "# site\nline L: mask 1\nspecimen A\n"
+  expect contents(text) == concat(["# site\nspecimen A\n"])
+  expect file(legacy.parse(text)).stray_lines.map(problem => problem.line.number) == [2]
+}
+
+test "a converted file isn't converted again" {
+  once = contents("specimen A\nstep 1\nstep 2\nline L: mask 1\n") else panic("it converts")
+  expect contents(once) is none
+}
