@@ -1,0 +1,65 @@
+import ./legacy
+
+fn report_on(text: [u8], name: Str = "site") -> Report {
+  var report = Report.new()
+  report.add_file(name, convert.file(legacy.parse(text)))
+  report
+}
+
+test "a clean file leaves only the summary" {
+  report = report_on("specimen A\nstep NRM\nline L: mask 1\n")
+  expect report.text() == "1 specimen converted, 0 rejected\n"
+  expect not report.has_problems()
+}
+
+test "each problem is put in words" {
+  text = """
+    Site 4
+    specimen A
+    step NRM
+    step 10 mT
+    step 20 mT
+    step 60 mT
+    line a: mask 9
+    line b: mask 0
+    plane c: mask 30
+    plane d: mask xyz
+    lien e: mask 1
+    specimen fine
+    specimen A
+    step #1
+    specimen
+    """
+  expect report_on(text).text() == """
+    1 specimen converted, 2 rejected
+
+    site: before the first specimen
+      line 1: "Site 4" belongs to no specimen
+
+    site: specimen A
+      line 7: line fit "a" isn't consecutive, and is missing 10 mT; 20 mT
+      line 8: line fit "b" chooses no steps
+      line 9: plane fit "c" reaches step 6, but the specimen has 4 steps
+      line 10: plane fit "d" has no hex mask of at most 128 bits, in "plane d: mask xyz"
+      line 11: "lien e: mask 1" isn't a specimen, a step, a named fit or a comment
+      line 13: this name was already used on line 2
+      line 14: "step #1" needs a name with no ";", "#" or "through" in it
+
+    site: specimen (no name)
+      line 15: the specimen has no name
+
+    """
+}
+
+test "a file with no specimens is reported as a whole" {
+  report = report_on(each("", "# empty\n", "Dear colleague,\nhello\n"))
+  expect report.has_problems()
+  expect report.text()
+    == "0 specimens converted, 0 rejected, 1 file skipped\n\nsite: skipped, because it has no specimen line\n"
+}
+
+test "names can't add lines or escapes to the report" {
+  expect report_on(concat(["specimen A\u{1b}", [0xb0], "\n?"]), name: "x\ny")
+    .text()
+    .contains("\nx\u{fffd}y: specimen A\u{fffd}\u{fffd}\n")
+}
