@@ -1,0 +1,74 @@
+// These tests run the real main on a simulated machine.
+import server/scenarios { CommandResult, read_file, run_command, write_file }
+
+const steps = "step NRM\nstep 20 mT\nstep 60 mT\n"
+const good = "specimen A\n{steps}line L: mask 7\n"
+const good_converted = "specimen A\n{steps}line L: steps NRM through 60 mT\n"
+const gapped = "specimen B\n{steps}line L: mask 5\n"
+
+fn with_tool(scene: fn()) {
+  scenarios.run(main, autostart: false, files: [("in/one", good)], scene)
+}
+
+fn refusal(message: Str) -> CommandResult {
+  CommandResult { exit_code: 2, stderr: "demag-ranges: {message}\n" }
+}
+
+test "a clean folder is converted, and hidden files are ignored" with scenarios {
+  with_tool(() => {
+    write_file("in/.DS_Store", "junk")
+    expect run_command("in out") == CommandResult { stdout: "1 specimen converted, 0 rejected\n" }
+    expect read_file("out/converted/one") == good_converted
+    expect read_file("out/report.txt") == "1 specimen converted, 0 rejected\n"
+    expect read_file("in/one") == good
+  })
+}
+
+test "what can't be converted is reported, and the rest is converted" with scenarios {
+  with_tool(() => {
+    write_file("in/report.txt", gapped + good)
+    write_file("in/two", gapped)
+    write_file("in/zone/three", good)
+    summary = "2 specimens converted, 2 rejected, 1 file skipped"
+    expect run_command("in out") == CommandResult {
+      exit_code: 1,
+      stdout: "{summary}. See report.txt in out for what was left out.\n",
+    }
+
+    expect read_file("out/converted/report.txt") == good_converted
+    expect read_file("out/converted/two") is none
+    expect read_file("out/report.txt") == """
+      {summary}
+
+      report.txt: specimen B
+        line 5: line fit "L" isn't consecutive, and is missing 20 mT
+
+      two: specimen B
+        line 5: line fit "L" isn't consecutive, and is missing 20 mT
+
+      zone: skipped, because it can't be read: it's a folder
+
+      """
+  })
+}
+
+test "nothing is overwritten" with scenarios {
+  with_tool(() => {
+    write_file("used/thesis", "mine")
+    expect run_command("in used") == refusal("OUT has to be a new or empty folder")
+    expect run_command("in {each("in", "in/new", "./in/")}")
+      == refusal("OUT has to be outside LEGACY")
+    expect read_file("used/thesis") == "mine"
+    expect read_file("in/one") == good
+  })
+}
+
+test "a wrong LEGACY is refused" with scenarios {
+  with_tool(() => {
+    write_file("bare/.hidden", good)
+    expect run_command("nowhere out") == refusal("\"nowhere\": no such file or folder")
+    expect run_command("bare out") == refusal("LEGACY has no files in it")
+    expect run_command("in").exit_code == 2
+    expect read_file("out/report.txt") is none
+  })
+}
