@@ -34,11 +34,17 @@ fn convert_folder(folder: Path, out: Path) -> Report {
   file_trees.save_tree_with(out, options, (edit tree) => {
     tree.add_folder("converted")
     for name in names {
-      bytes = read_legacy_file("{folder}/{name}") catch e {
-        report.add_skipped_file(name, "it can't be read: {e.reason}")
+      path: Path = "{folder}/{name}"
+      if io.stat(path) is some(stat) and stat.kind is not :file {
+        report.add_skipped_file(
+          name,
+          if stat.kind is :folder { "it's a folder" } else { "it isn't an ordinary file" },
+        )
         continue
       }
 
+      // A file that can't be read ends the run, since its specimens couldn't be accounted for.
+      bytes = io.read(path)
       conversion = convert.file(legacy.parse(bytes))
       report.add_file(name, conversion)
       if conversion.contents() is some(contents) {
@@ -50,15 +56,6 @@ fn convert_folder(folder: Path, out: Path) -> Report {
   })
 
   report
-}
-
-fn read_legacy_file(path: Path) -> List<u8> {
-  // Reading a named pipe could wait forever.
-  if io.stat(path) is some(stat) and stat.kind is not :file | :folder {
-    fail io.error(path, :not_file)
-  }
-
-  io.read(path)
 }
 
 fn main() -> u8 {

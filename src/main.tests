@@ -1,5 +1,7 @@
 // These tests run the real main on a simulated machine.
-import server/scenarios { CommandResult, read_file, run_command, write_file }
+import server/scenarios {
+  CommandResult, check_all_or_nothing, check_concurrent, read_file, run_command, write_file,
+}
 
 const steps = "step NRM\nstep 20 mT\nstep 60 mT\n"
 const good = "specimen A\n{steps}line L: mask 7\n"
@@ -46,7 +48,7 @@ test "what can't be converted is reported, and the rest is converted" with scena
       two: specimen B
         line 5: line fit "L" isn't consecutive, and is missing 20 mT
 
-      zone: skipped, because it can't be read: it's a folder
+      zone: skipped, because it's a folder
 
       """
   })
@@ -70,5 +72,28 @@ test "a wrong LEGACY is refused" with scenarios {
     expect run_command("bare out") == refusal("LEGACY has no files in it")
     expect run_command("in").exit_code == 2
     expect read_file("out/report.txt") is none
+  })
+}
+
+test "a file that can't be read stops the run, so that no specimen goes missing" with scenarios {
+  with_tool(() => {
+    write_file("in/two", good)
+    scenarios.main_host().edit_disk((edit disk) => disk.denied = ["in/two"])
+    expect run_command("in out") == refusal("\"in/two\": access is denied")
+    expect read_file("out/converted/one") is none
+  })
+}
+
+test "whatever fails, OUT is whole or absent" with scenarios {
+  with_tool(() => {
+    write_file("in/two", good)
+    check_all_or_nothing("in out")
+  })
+}
+
+test "two runs into one OUT act as if one ran after the other" with scenarios {
+  with_tool(() => {
+    write_file("other/two", gapped + good)
+    check_concurrent("in out", "other out", busy: ["busy"])
   })
 }

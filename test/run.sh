@@ -6,14 +6,21 @@ mkdir in out
 latin1_name=$(printf 'site \260')
 printf 'specimen A\nstep NRM\nline L: mask 1\n' > elsewhere
 cp elsewhere "in/$latin1_name"
-ln -s ../elsewhere in/link
 mkfifo in/pipe
+
+# A link out of the folder can't be read, so nothing is written.
+ln -s ../elsewhere in/link
+code=0
+"$PROGRAM" in out 2> errors || code=$?
+test "$code" = 2
+grep -qF '"in/link": access is denied' errors
+test -z "$(ls -A out)"
+rm in/link
 
 code=0
 "$PROGRAM" in out > printed 2> errors || code=$?
 test "$code" = 1
-grep -qF '1 specimen converted, 0 rejected, 2 files skipped' printed
-grep -q '^link: skipped' out/report.txt
+grep -qF '1 specimen converted, 0 rejected, 1 file skipped' printed
 grep -q '^pipe: skipped' out/report.txt
 printf 'specimen A\nstep NRM\nline L: steps NRM\n' | diff - "out/converted/$latin1_name"
 cmp elsewhere "in/$latin1_name"
