@@ -31,7 +31,15 @@ const utf8_mark = "\u{feff}"
 const line_breaks = ascii_set("\r\n")
 const blanks = ascii_set(" \t")
 
+spec fn has_distinct_names(specimens: [Specimen]) -> Bool {
+  every j in 0..specimens.size {
+    every i in 0..j { specimens[i].name != specimens[j].name }
+  }
+}
+
 pub fn parse(bytes: [u8]) -> File {
+  claim has_distinct_names(result.specimens)
+
   mark_size = if bytes.starts_with(utf8_mark) { utf8_mark.size } else { 0 }
   var preamble = List<Line>(), entries = List<Entry>()
   for index, written in split_lines(bytes[mark_size..]) {
@@ -48,8 +56,22 @@ pub fn parse(bytes: [u8]) -> File {
 }
 
 fn group_by_name(take entries: List<Entry>) -> List<Specimen> {
+  // Every name becomes exactly one specimen.
+  claim every entry in old entries {
+    any specimen in result { specimen.name == entry.name }
+  }
+
+  claim has_distinct_names(result)
+
   var specimens = List<Specimen>(), places = Map<List<u8>, Size>()
-  for entry in take entries {
+  for at, entry in take entries {
+    invariant every name, place in places {
+      place < specimens.size and specimens[place].name == name
+    }
+
+    invariant every place, specimen in specimens { places.get(specimen.name) == place }
+    invariant every earlier in (old entries)[..at] { places.has(earlier.name) }
+
     if places.get(entry.name) is some(place) {
       specimens[place].entries.push(entry)
     } else {
