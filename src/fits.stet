@@ -73,15 +73,19 @@ pub fn judge(kind: Kind, mask: U128, step_count: Size) -> Verdict {
   ranges = step_mask.runs(mask)
   first = ranges.first()?.first else return :no_steps
   last = ranges[ranges.size - 1].last
+
+  // These are the lowest and highest set bits.
   prove chooses(mask, first) and chooses(mask, last)
   prove every step in 0..width {
     if chooses(mask, step) { first <= step <= last }
   }
 
+  // So the gaps are just the steps between those two ends that aren't chosen.
   prove every step in 0..width {
     is_gap(mask, step) == (first <= step < last and not chooses(mask, step))
   }
 
+  // A second run means that there's a gap right after the first.
   prove if ranges.size > 1 {
     ranges[0].last + 1 < last and is_gap(mask, ranges[0].last + 1)
   }

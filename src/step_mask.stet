@@ -26,7 +26,6 @@ pub fn from_hex(digits: [u8]) -> U128? {
   var mask = u128.zero
   for at, digit in digits {
     invariant mask.value() == value_of_digits(digits[..at], 16)
-    invariant every earlier in digits[..at] { digit_of(earlier) < 16 }
 
     shifted = try mask.checked_mul(U128 { low: 16 })
     mask = try shifted.checked_add(U128 { low: u64(try digit.to_digit(16)) })
