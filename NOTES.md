@@ -16,3 +16,18 @@
 3. A mask with bits beyond my specimen's last step is rejected, never trimmed.
 4. Every specimen appears once, either in the converted file or in the report.
 5. My legacy files are never changed, and I never get half of a conversion.
+
+## Other rules that a user would notice
+- A line or plane fit of just one step is accepted. Whether a fit is good science isn't judged.
+- A specimen may have no fits, or more than 128 steps, though a mask reaches only the first 128.
+- Keywords are in lower case. Names are compared byte for byte, without the spaces around them.
+- Lines may end in LF, CR LF or CR, and any encoding that extends ASCII is kept. The report is UTF-8,
+  and shows other bytes and control characters as U+FFFD.
+- A comment belongs to the specimen above it, and is left out with it. Comments before the first
+  specimen are copied, and any other line there is reported and left out.
+- A file whose specimens are all rejected gets no converted file.
+- Files whose names begin with a dot are ignored, and a folder with nothing else in it is refused.
+- Subfolders, pipes and files with no specimen are skipped, and the report lists them.
+- A file that can't be read, such as a link out of the folder, stops the run, and nothing is written.
+- The output folder has to be new or empty, in a folder that exists, and can't be named as `.`.
+- A converted file has no masks, so if it's converted again, its fits are reported and not misread.
