@@ -50,6 +50,11 @@ test "a specimen needs a name of its own" {
   expect contents(text) is none
 }
 
+test "each later use of a name is reported, with the line of the first" {
+  expect problems("specimen B\nspecimen A\nspecimen A\nspecimen C\nspecimen A\nspecimen A\n")
+    is [(3, :repeated_specimen(2)), (5, :repeated_specimen(2)), (6, :repeated_specimen(2))]
+}
+
 test "a fit before the first specimen isn't copied" {
   text = "# site\nline L: mask 1\nspecimen A\n"
   expect contents(text) == concat(["# site\nspecimen A\n"])

@@ -13,6 +13,14 @@ test "a fit with no valid mask is still a fit" {
   expect parse_line("plane A{details}") == :fit(Fit { kind: :plane, name: "A", mask: none })
 }
 
+test "a mask of more than 128 bits isn't cut down, but leading zeros are no bits" {
+  start = "line A: mask {each("", "0x")}"
+  too_wide = each("1{"0".repeat(31)}1", "01{"0".repeat(40)}1", "f".repeat(33), "z{"0".repeat(31)}1")
+  expect parse_line(start + too_wide) == :fit(Fit { kind: :line, name: "A", mask: none })
+  expect parse_line(start + "0".repeat(40) + "1")
+    == :fit(Fit { kind: :line, name: "A", mask: U128 { low: 1 } })
+}
+
 test "lines end in any of three ways, and keep their endings" {
   expect split_lines("a\r\nb\rc\n\nd").join("|") == "a\r\n|b\r|c\n|\n|d".bytes
   expect split_lines("").is_empty()

@@ -54,6 +54,35 @@ test "what can't be converted is reported, and the rest is converted" with scena
   })
 }
 
+test "anything that's left out is enough for exit code 1" with scenarios {
+  (path, text) = each(
+    ("in/two", "line L: mask 1\n{good}"),
+    ("in/two", gapped),
+    ("in/two", "# no specimen\n"),
+    ("in/zone/two", good),
+  )
+  with_tool(() => {
+    write_file(path, text)
+    expect run_command("in out").exit_code == 1
+  })
+}
+
+test "a mask of 129 bits is reported, though its low bits would do" with scenarios {
+  with_tool(() => {
+    fit = "line L: mask 100000000000000000000000000000001"
+    write_file("in/one", "specimen A\n{steps}{fit}\n")
+    expect run_command("in out").exit_code == 1
+    expect read_file("out/converted/one") is none
+    expect read_file("out/report.txt") == """
+      0 specimens converted, 1 rejected
+
+      one: specimen A
+        line 5: line fit "L" has no hex mask of at most 128 bits, in "{fit}"
+
+      """
+  })
+}
+
 test "nothing is overwritten" with scenarios {
   with_tool(() => {
     write_file("used/thesis", "mine")
