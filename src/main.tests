@@ -1,7 +1,9 @@
 // These tests run the real main on a simulated machine.
 import server/scenarios {
-  CommandResult, check_all_or_nothing, check_concurrent, read_file, run_command, write_file,
+  CommandResult, check_all_or_nothing, check_concurrent, read_file, read_file_bytes, run_command,
+  write_file,
 }
+import ./folder_model { DrawnFile }
 
 const steps = "step NRM\nstep 20 mT\nstep 60 mT\n"
 const good = "specimen A\n{steps}line L: mask 7\n"
@@ -51,6 +53,25 @@ test "what can't be converted is reported, and the rest is converted" with scena
       zone: skipped, because it's a folder
 
       """
+  })
+}
+
+test "an untidy folder gives just what the model does" (drawn: [DrawnFile; 3]) with scenarios {
+  files = List.filled_by(drawn.size, at => drawn[at].model("site{at}"))
+  converted = files.sum(file => file.converted_count).with_noun("specimen")
+  skipped = drawn.count(file => file.blocks.is_empty())
+  sections = files.map(file => file.sections).join("")
+  var summary = "{converted} converted, {files.sum(file => file.rejected_count)} rejected"
+  if skipped > 0 { summary.add(", {skipped.with_noun("file")} skipped") }
+
+  scenarios.run(main, autostart: false, () => {
+    for at, file in files { write_file("in/site{at}", file.legacy) }
+    expect run_command("in out").exit_code == if sections.is_empty() { 0 } else { 1 }
+    expect read_file("out/report.txt") == "{summary}\n{sections}"
+    for at, file in files {
+      expect read_file_bytes("out/converted/site{at}") == file.converted
+      expect read_file_bytes("in/site{at}") == file.legacy
+    }
   })
 }
 

@@ -1,0 +1,198 @@
+// A model of a whole run, for main.tests. It writes a folder as untidily as a lab might, and says
+// exactly what the run has to leave. Masks are short here, and model.tests has the wide ones.
+//
+// There are few names, so that they often repeat, and some differ only in case or by a prefix.
+const specimen_names: List<Text> = ["1a", "1A", "1a2", "SV 4: top", "K°", "step", "a#b;c", ""]
+
+const step_names: List<Text> = [
+  "NRM", "20 mT", "20 mT 1", "20  mT", "2,5 mT", "100 °C", "20", "breakthrough", "mask f",
+]
+
+const line_endings: List<Text> = ["\n", "\r\n", "\r"]
+
+type Extra = comment | unknown_line | unusable_step | wide_mask
+type Encoding = utf8 | utf8_with_mark | latin1
+type Steps = List<u8> where it.size <= 8
+
+// Unless it's `unchecked`, a mask is cut down to the specimen's steps, so that many convert.
+data DrawnFit { is_line: Bool, bits: u8, is_unchecked: Bool, spelling: u8 }
+
+// A `specimen` line and what follows it.
+data Block {
+  name: u8,
+  steps: Steps,
+  fits: List<DrawnFit>,
+  has_fits_first: Bool,
+  extra: Extra?,
+  is_padded: Bool,
+  ending: u8,
+}
+
+pub data DrawnFile {
+  encoding: Encoding,
+  has_heading: Bool,
+  has_stray_line: Bool,
+  blocks: List<Block>,
+  has_last_ending: Bool,
+}
+
+// One line as it's written, what it becomes, and what the report has to say of it.
+data Row { legacy: Text, converted: Text, faults: List<Text> }
+
+pub data ModelFile {
+  legacy: List<u8>,
+  converted: List<u8>?,
+  sections: Text,
+  converted_count: Int,
+  rejected_count: Int,
+}
+
+fn pick(choices: [Text], number: u8) -> Text { choices[Int(number) % choices.size] }
+
+fn copied(text: Str, faults: List<Text> = []) -> Row {
+  Row { legacy: text, converted: text, faults }
+}
+
+fn Block.labels(self) -> List<Text> {
+  names = @steps.map(step => pick(step_names, step))
+  List.filled_by(names.size, at => if names.count(name => name == names[at]) == 1 {
+    names[at]
+  } else {
+    "{names[at]} #{names[..at + 1].count(name => name == names[at])}"
+  })
+}
+
+fn DrawnFit.row(self, labels: [Text]) -> Row {
+  mask = if @is_unchecked { Int(@bits) } else { max(Int(@bits) % (1 << labels.size), 1) }
+  chosen = List.filled_by(8, step => step).filter(step => (mask >> step) & 1 == 1)
+  kind = if @is_line { "line" } else { "plane" }
+  hex = pick([mask.hex(1), "0x{mask.hex(32)}", "0X{mask.hex(40).upper_ascii()}"], @spelling)
+  legacy = "{kind} high T: mask {hex}"
+  title = "{kind} fit \"high T\""
+  last = chosen.last() else return copied(legacy, ["{title} chooses no steps"])
+
+  var faults = List<Text>()
+  missing = List
+    .filled_by(labels.size, step => step)
+    .filter(step => chosen[0] < step < last and not chosen.has(step))
+  if @is_line and not missing.is_empty() {
+    named = missing.map(step => labels[step]).join("; ")
+    faults.push("{title} isn't consecutive, and is missing {named}")
+  }
+
+  if last >= labels.size {
+    count = labels.size.with_noun("step")
+    faults.push("{title} reaches step {last + 1}, but the specimen has {count}")
+  }
+
+  if not faults.is_empty() { return copied(legacy, faults) }
+  var ranges = ""
+  for step in chosen {
+    if not chosen.has(step - 1) {
+      ranges.add("{if ranges.is_empty() { "" } else { "; " }}{labels[step]}")
+    } else if not chosen.has(step + 1) {
+      ranges.add(" through {labels[step]}")
+    }
+  }
+
+  Row { legacy, converted: "{kind} high T: steps {ranges}", faults }
+}
+
+fn Extra.row(self) -> Row {
+  match self {
+    :comment => copied("# specimen 1a: mask 1")
+    :unknown_line => {
+      text = "Specimen 9"
+      copied(text, ["\"{text}\" isn't a specimen, a step, a named fit or a comment"])
+    }
+    :unusable_step => {
+      text = "step 5 through 6"
+      copied(text, ["\"{text}\" needs a name with no \";\", \"#\" or \"through\" in it"])
+    }
+    :wide_mask => {
+      text = "plane W: mask 1{"0".repeat(31)}1"
+      copied(text, ["plane fit \"W\" has no hex mask of at most 128 bits, in \"{text}\""])
+    }
+  }
+}
+
+// `first_use` is the number of the line where an earlier block had the same name.
+fn Block.rows(self, first_use: Int?) -> List<Row> {
+  name = pick(specimen_names, @name)
+  var faults = List<Text>()
+  if name.is_empty() {
+    faults.push("the specimen has no name")
+  } else if first_use is some(number) {
+    faults.push("this name was already used on line {number}")
+  }
+
+  var labels = @labels()
+  if @extra is some(:unusable_step) { labels.push("5 through 6") }
+  steps = @steps.map(step => copied("step {pick(step_names, step)}: 351.2 54.1 12:30"))
+  fits = @fits.map(fit => fit.row(labels))
+  var rows: List<Row> = [copied("specimen {name}", faults)]
+  rows += if @has_fits_first { fits + steps } else { steps + fits }
+  if @extra is some(extra) { rows.push(extra.row()) }
+
+  pad = if @is_padded { " \t" } else { "" }
+  ending = pick(line_endings, @ending)
+  rows.map(row => Row {
+    legacy: "{pad}{row.legacy}{pad}{ending}",
+    converted: "{pad}{row.converted}{pad}{ending}",
+    faults: row.faults,
+  })
+}
+
+fn Encoding.bytes(self, text: Str) -> List<u8> {
+  match self {
+    :utf8 => copy text.bytes
+    :utf8_with_mark => concat(["\u{feff}", text])
+    :latin1 => text.bytes.replace("°", [0xb0])
+  }
+}
+
+pub fn DrawnFile.model(self, file_name: Str) -> ModelFile {
+  heading = if @has_heading { "# Site 4\r\n\r\n" } else { "" }
+  var legacy = heading + if @has_stray_line { "step NRM\n" } else { "" }
+  var line_count = legacy.count("\n"), converted = copy heading, sections = ""
+  if @blocks.is_empty() {
+    sections.add("\n{file_name}: skipped, because it has no specimen line\n")
+  } else if @has_stray_line {
+    sections.add("\n{file_name}: before the first specimen\n")
+    sections.add("  line {line_count}: \"step NRM\" belongs to no specimen\n")
+  }
+
+  var first_uses = Map<Text, Int>(), faults = Map<Text, Text>(), rewritten = Map<Text, Text>()
+  for index, block in @blocks {
+    name = pick(specimen_names, block.name)
+    rows = block.rows(first_uses.get(name))
+    _ = first_uses.get_or_insert(name, line_count + 1)
+    for at, row in rows {
+      line_count += 1
+      is_bare = index == @blocks.size - 1 and at == rows.size - 1 and not @has_last_ending
+      ending = if is_bare { pick(line_endings, block.ending) } else { "" }
+      legacy.add(row.legacy.trim_suffix(ending))
+      rewritten.get_or_insert(name, "").add(row.converted.trim_suffix(ending))
+      edit listed = faults.get_or_insert(name, "")
+      for fault in row.faults { listed.add("  line {line_count}: {fault}\n") }
+    }
+  }
+
+  for name, listed in faults {
+    if listed.is_empty() {
+      converted.add(rewritten[name])
+    } else {
+      shown = if name.is_empty() { "(no name)" } else { name }
+      sections.add("\n{file_name}: specimen {shown}\n{listed}")
+    }
+  }
+
+  converted_count = faults.count((_, listed) => listed.is_empty())
+  ModelFile {
+    legacy: @encoding.bytes(legacy),
+    converted: if converted_count > 0 { @encoding.bytes(converted) } else { none },
+    sections: if @encoding is :latin1 { sections.replace("°", "\u{fffd}") } else { sections },
+    converted_count,
+    rejected_count: faults.size - converted_count,
+  }
+}
