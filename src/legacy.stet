@@ -2,6 +2,7 @@
 // makes no sense is kept with its specimen, for the report.
 import u128 { U128 }
 import ./fits
+import ./layout
 import ./step_mask
 
 pub data Fit {
@@ -100,6 +101,8 @@ fn split_lines(bytes: [u8]) -> List<[u8]> {
 }
 
 fn parse_line(line: [u8]) -> Content {
+  claim layout.says(line, result)
+
   if line.is_empty() or line.starts_with("#") { return :comment }
   (keyword, rest) = cut_word(line)
   if keyword == "specimen".bytes { return :specimen(rest) }
@@ -118,12 +121,17 @@ fn parse_line(line: [u8]) -> Content {
 
 // Reads what follows a fit's colon, as in " mask 0x3c".
 fn parse_mask(details: [u8]) -> U128? {
+  // Every digit counts, so a mask that's too wide is refused and not trimmed.
+  claim layout.spells_mask(details, result)
+
   (keyword, hex) = cut_word(details.trim())
   if keyword != "mask".bytes { return none }
   step_mask.from_hex(if hex.starts_with("0x") or hex.starts_with("0X") { hex[2..] } else { hex })
 }
 
 fn cut_word(text: [u8]) -> ([u8], [u8]) {
+  claim result.0 == layout.first_word(text) and result.1 == layout.after_first_word(text)
+
   end = text.find_in(blanks) else text.size
   (text[..end], text[end..].trim())
 }
