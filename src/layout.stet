@@ -1,7 +1,33 @@
 // What a legacy file's bytes mean, for claims. This follows the table in README.md, and shares no
 // code with the reader.
 import u128 { U128 }
-import ./legacy { Content }
+import ./legacy { Content, Entry, Line }
+
+spec fn first_line_size(bytes: [u8]) -> Int {
+  claim min(1, bytes.size) <= result <= bytes.size
+
+  at = bytes.find_where(byte => byte == '\r' or byte == '\n') else return bytes.size
+  if bytes[at] == '\r' and at + 1 < bytes.size and bytes[at + 1] == '\n' { at + 2 } else { at + 1 }
+}
+
+// Each line has its ending.
+pub spec fn lines_of(bytes: [u8]) -> List<List<u8>> {
+  decreases bytes.size
+
+  // No byte falls between two lines.
+  claim result.flat_map(line => line) == bytes
+
+  if bytes.size == 0 { return [] }
+  [bytes[..first_line_size(bytes)]] + lines_of(bytes[first_line_size(bytes)..])
+}
+
+pub spec fn byte_order_mark(bytes: [u8]) -> [u8] {
+  if bytes.starts_with([0xef, 0xbb, 0xbf]) { bytes[..3] } else { [] }
+}
+
+pub spec fn file_lines(bytes: [u8]) -> List<List<u8>> {
+  lines_of(bytes[byte_order_mark(bytes).size..])
+}
 
 pub spec fn first_word(text: [u8]) -> [u8] {
   text[..text.find_where(byte => byte == ' ' or byte == '\t') else text.size]
@@ -50,4 +76,54 @@ pub spec fn says(text: [u8], content: Content) -> Bool {
     and (fit.kind == :line) == (keyword == "line")
     and fit.name == name.trim()
     and spells_mask(details else "", fit.mask)
+}
+
+// The name on a `specimen` line, or none for any other line.
+pub spec fn specimen_name(line: [u8]) -> [u8]? {
+  if first_word(line.trim()) == "specimen" { after_first_word(line.trim()) } else { none }
+}
+
+pub spec fn is_line_of(lines: [List<u8>], line: Line) -> Bool {
+  1 <= line.number <= lines.size
+    and line.bytes == lines[line.number - 1]
+    and says(line.bytes.trim(), line.content)
+}
+
+// True if `found` are the file's lines from `start` on, and none is skipped.
+pub spec fn is_stretch_of(lines: [List<u8>], start: Int, found: [Line]) -> Bool {
+  every at, line in found { line.number == start + at + 1 and is_line_of(lines, line) }
+}
+
+// True at a `specimen` line, and at the end of the file.
+pub spec fn is_boundary(lines: [List<u8>], at: Int) -> Bool {
+  at == lines.size or (0 <= at < lines.size and specimen_name(lines[at]) is not none)
+}
+
+pub spec fn is_preamble_of(lines: [List<u8>], found: [Line]) -> Bool {
+  is_stretch_of(lines, 0, found)
+    and (every line in found { line.content is not :specimen(_) })
+    and is_boundary(lines, found.size)
+}
+
+// The position of an entry's `specimen` line among the file's lines.
+pub spec fn start_of(entry: Entry) -> Int {
+  if entry.lines.size == 0 { 0 } else { entry.lines[0].number - 1 }
+}
+
+// True if an entry is a `specimen` line and lines that follow it, though there may be more.
+pub spec fn begins_entry_of(lines: [List<u8>], entry: Entry) -> Bool {
+  entry.lines.size > 0
+    and is_stretch_of(lines, start_of(entry), entry.lines)
+    and (entry.lines[0].content is :specimen(name) and name == entry.name)
+    and every at in 1..entry.lines.size { entry.lines[at].content is not :specimen(_) }
+}
+
+pub spec fn is_entry_of(lines: [List<u8>], entry: Entry) -> Bool {
+  begins_entry_of(lines, entry) and is_boundary(lines, start_of(entry) + entry.lines.size)
+}
+
+pub spec fn are_in_order(entries: [Entry]) -> Bool {
+  every j in 0..entries.size {
+    every i in 0..j { start_of(entries[i]) < start_of(entries[j]) }
+  }
 }

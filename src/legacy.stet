@@ -39,11 +39,84 @@ spec fn has_distinct_names(specimens: [Specimen]) -> Bool {
 }
 
 pub fn parse(bytes: [u8]) -> File {
+  spec lines = layout.file_lines(bytes)
+  claim result.byte_order_mark == layout.byte_order_mark(bytes)
+  claim layout.is_preamble_of(lines, result.preamble)
   claim has_distinct_names(result.specimens)
 
+  // Each `specimen` line starts an entry of the specimen that it names.
+  claim every at, line in lines {
+    if layout.specimen_name(line) is some(name) {
+      any specimen in result.specimens {
+        specimen.name == name and any entry in specimen.entries { layout.start_of(entry) == at }
+      }
+    }
+  }
+
+  // A specimen has all of its own lines, and nobody else's.
+  claim every specimen in result.specimens {
+    specimen.entries.size > 0
+      and layout.are_in_order(specimen.entries)
+      and every entry in specimen.entries {
+        entry.name == specimen.name and layout.is_entry_of(lines, entry)
+      }
+  }
+
   mark_size = if bytes.starts_with(utf8_mark) { utf8_mark.size } else { 0 }
+  (preamble, entries) = read_entries(split_lines(bytes[mark_size..]))
+  spec found = entries
+  specimens = group_by_name(entries)
+  prove every entry in found {
+    layout.specimen_name(lines[layout.start_of(entry)]) == entry.name
+  }
+
+  prove every entry in found {
+    any specimen in specimens {
+      specimen.name == entry.name
+        and any kept in specimen.entries { layout.start_of(kept) == layout.start_of(entry) }
+    }
+  }
+
+  File { byte_order_mark: bytes[..mark_size], preamble, specimens }
+}
+
+// Returns the lines before the first specimen, and the entries.
+fn read_entries(lines: [[u8]]) -> (List<Line>, List<Entry>) {
+  claim layout.is_preamble_of(lines, result.0)
+  claim every entry in result.1 { layout.is_entry_of(lines, entry) }
+  claim layout.are_in_order(result.1)
+  claim every at, line in lines {
+    layout.specimen_name(line) is none or any entry in result.1 { layout.start_of(entry) == at }
+  }
+
   var preamble = List<Line>(), entries = List<Entry>()
-  for index, written in split_lines(bytes[mark_size..]) {
+  for index, written in lines {
+    invariant layout.is_stretch_of(lines, 0, preamble)
+    invariant every line in preamble { line.content is not :specimen(_) }
+    invariant if entries.is_empty() {
+      preamble.size == index
+    } else {
+      layout.is_boundary(lines, preamble.size)
+    }
+
+    invariant every entry in entries {
+      layout.begins_entry_of(lines, entry) and layout.start_of(entry) < index
+    }
+
+    invariant every i in 0..entries.size - 1 {
+      layout.is_boundary(lines, layout.start_of(entries[i]) + entries[i].lines.size)
+    }
+
+    invariant if entries.last() is some(entry) {
+      layout.start_of(entry) + entry.lines.size == index
+    }
+
+    invariant layout.are_in_order(entries)
+    invariant every at in 0..index {
+      layout.specimen_name(lines[at]) is none
+        or any entry in entries { layout.start_of(entry) == at }
+    }
+
     line = Line { number: index + 1, bytes: written, content: parse_line(written.trim()) }
     if line.content is :specimen(name) { entries.push(Entry { name, lines: [] }) }
     if entries.is_empty() {
@@ -53,16 +126,20 @@ pub fn parse(bytes: [u8]) -> File {
     }
   }
 
-  File { byte_order_mark: bytes[..mark_size], preamble, specimens: group_by_name(entries) }
+  (preamble, entries)
 }
 
 fn group_by_name(take entries: List<Entry>) -> List<Specimen> {
-  // Every name becomes exactly one specimen.
+  // Every name becomes exactly one specimen, which has all of that name's entries.
   claim every entry in old entries {
     any specimen in result { specimen.name == entry.name }
   }
 
   claim has_distinct_names(result)
+  claim every specimen in result {
+    specimen.entries.size > 0
+      and specimen.entries == (old entries).filter(entry => entry.name == specimen.name)
+  }
 
   var specimens = List<Specimen>(), places = Map<List<u8>, Size>()
   for at, entry in take entries {
@@ -72,6 +149,10 @@ fn group_by_name(take entries: List<Entry>) -> List<Specimen> {
 
     invariant every place, specimen in specimens { places.get(specimen.name) == place }
     invariant every earlier in (old entries)[..at] { places.has(earlier.name) }
+    invariant every specimen in specimens {
+      specimen.entries.size > 0
+        and specimen.entries == (old entries)[..at].filter(earlier => earlier.name == specimen.name)
+    }
 
     if places.get(entry.name) is some(place) {
       specimens[place].entries.push(entry)
@@ -86,8 +167,12 @@ fn group_by_name(take entries: List<Entry>) -> List<Specimen> {
 
 // Each line keeps its ending, which is LF, CR LF, or the lone CR of the classic Mac.
 fn split_lines(bytes: [u8]) -> List<[u8]> {
+  claim result == layout.lines_of(bytes)
+
   var lines = List<[u8]>(), rest = bytes
   while not rest.is_empty() {
+    invariant lines + layout.lines_of(rest) == layout.lines_of(bytes)
+
     size = match rest.find_in(line_breaks) {
       some(at) => if rest[at..].starts_with("\r\n") { at + 2 } else { at + 1 }
       none => rest.size
