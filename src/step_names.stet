@@ -6,18 +6,63 @@ import ./step_mask { Run }
 
 pub type Label = List<u8>
 
+pub spec fn is_plain_name(name: [u8]) -> Bool {
+  name.size > 0 and not (name.has(';') or name.has('#') or name.word_list().has("through"))
+}
+
+// A step's name, and if others share it, which of them this one is.
+pub spec fn label_of(names: [List<u8>], step: Int) -> List<u8> {
+  name = names.get(step) else return []
+  if names.count_of(name) == 1 { return name }
+  name + " #" + signed_decimal(names[..step + 1].count_of(name))
+}
+
+pub spec fn labels_of(names: [List<u8>]) -> List<List<u8>> {
+  claim result.size == names.size
+
+  range_list(0, names.size).map(step => label_of(names, step))
+}
+
+// Each label stands for one step.
+pub proof fn labels_differ(names: [List<u8>], earlier: Int, later: Int) {
+  require every name in names { is_plain_name(name) }
+  require 0 <= earlier < later < names.size
+  claim label_of(names, earlier) != label_of(names, later)
+
+  (a, b) = (names[earlier], names[later])
+  (m, n) = (names[..earlier + 1].count_of(a), names[..later + 1].count_of(b))
+  prove if a == b { 1 <= m < n <= names.count_of(a) }
+  prove a + " #" + signed_decimal(m) == (a + " ") + ['#'] + signed_decimal(m)
+  prove b + " #" + signed_decimal(n) == (b + " ") + ['#'] + signed_decimal(n)
+  joined_parts_match(a + " ", signed_decimal(m), '#', b + " ", signed_decimal(n))
+  distinct_ints_print_differently(m, n)
+  prove (a + " #" + signed_decimal(m))[a.size + 1] == '#'
+  prove (b + " #" + signed_decimal(n))[b.size + 1] == '#'
+}
+
 // False for a name that could be mistaken for the punctuation of a range.
 pub fn is_usable(name: [u8]) -> Bool {
+  claim result == is_plain_name(name)
+
   not (name.is_empty() or name.has(';') or name.has('#') or name.words().has("through".bytes))
 }
 
 // Labs often measure a step again. Steps that share a name are numbered, as in "20 mT #2".
 pub fn labels(names: [[u8]]) -> List<Label> {
   claim result.size == names.size
+  claim result == labels_of(names)
 
   var totals = Map<List<u8>, Int>(), seen = Map<List<u8>, Int>(), labels = List<Label>()
-  for name in names { totals.increment(name) }
-  for name in names {
+  for at, name in names {
+    invariant every other in names { (totals.get(other) else 0) == names[..at].count_of(other) }
+
+    totals.increment(name)
+  }
+
+  for at, name in names {
+    invariant every other in names { (seen.get(other) else 0) == names[..at].count_of(other) }
+    invariant labels.size == at and every step in 0..at { labels[step] == label_of(names, step) }
+
     seen.increment(name)
     labels.push(if totals[name] == 1 { copy name } else { concat([name, " #{seen[name]}"]) })
   }
