@@ -23,6 +23,15 @@ pub spec fn labels_of(names: [List<u8>]) -> List<List<u8>> {
   range_list(0, names.size).map(step => label_of(names, step))
 }
 
+pub spec fn written_range(range: Run, labels: [List<u8>]) -> List<u8> {
+  (first, last) = (labels.get(range.first) else [], labels.get(range.last) else [])
+  if range.first == range.last { first } else { first + " through " + last }
+}
+
+pub spec fn written_ranges(ranges: [Run], labels: [List<u8>]) -> List<u8> {
+  ranges.map(range => written_range(range, labels)).join("; ")
+}
+
 // Each label stands for one step.
 pub proof fn labels_differ(names: [List<u8>], earlier: Int, later: Int) {
   require every name in names { is_plain_name(name) }
@@ -73,11 +82,14 @@ pub fn labels(names: [[u8]]) -> List<Label> {
 // Writes ranges such as "NRM through 20 mT; 60 mT". A name may have a decimal comma in it.
 pub fn ranges_text(ranges: [Run], labels: [Label]) -> List<u8> {
   require every range in ranges { range.last < labels.size }
+  claim result == written_ranges(ranges, labels)
 
   ranges.map(range => range_text(range, labels)).join("; ")
 }
 
 fn range_text(range: Run, labels: [Label]) -> List<u8> {
+  claim result == written_range(range, labels)
+
   if range.first == range.last { return labels[range.first] }
   concat([labels[range.first], " through ", labels[range.last]])
 }
