@@ -1,6 +1,7 @@
 // Rewrites each specimen of a legacy file, or finds all that's wrong with it.
 import ./fits
 import ./legacy { Entry, Fit, Line, Specimen }
+import ./rules
 import ./step_names { Label }
 
 pub type Reason =
@@ -36,6 +37,15 @@ pub fn file(file: legacy.File) -> Conversion {
   // Nobody's specimen is left out without a reason.
   claim every specimen in result.rejected { not specimen.problems.is_empty() }
 
+  // A specimen is converted exactly when all of its lines are sound, and the file's order is kept.
+  spec sound = file.specimens.filter(specimen => rules.is_sound(specimen))
+  spec unsound = file.specimens.filter(specimen => not rules.is_sound(specimen))
+  claim result.converted.size == sound.size and result.rejected.size == unsound.size
+  claim every at, specimen in result.converted { specimen.name == sound[at].name }
+  claim every at, specimen in result.rejected {
+    specimen.name == unsound[at].name and rules.are_problems_of(specimen.problems, unsound[at])
+  }
+
   var heading = copy file.byte_order_mark, stray_lines = List<Problem>()
   for line in file.preamble {
     if line.content is :comment {
@@ -46,7 +56,16 @@ pub fn file(file: legacy.File) -> Conversion {
   }
 
   var converted = List<Converted>(), rejected = List<Rejected>()
-  for specimen in file.specimens {
+  for done, specimen in file.specimens {
+    spec good = file.specimens[..done].filter(each => rules.is_sound(each))
+    spec bad = file.specimens[..done].filter(each => not rules.is_sound(each))
+
+    invariant converted.size == good.size and rejected.size == bad.size
+    invariant every at, each in converted { each.name == good[at].name }
+    invariant every at, each in rejected {
+      each.name == bad[at].name and rules.are_problems_of(each.problems, bad[at])
+    }
+
     (bytes, problems) = rewrite_specimen(specimen)
     if problems.is_empty() {
       converted.push(Converted { name: specimen.name, bytes })
@@ -68,35 +87,72 @@ pub fn Conversion.contents(self) -> List<u8>? {
 
 // The bytes are only complete if there are no problems.
 fn rewrite_specimen(specimen: Specimen) -> (List<u8>, List<Problem>) {
+  claim result.1.is_empty() == rules.is_sound(specimen)
+  claim rules.are_problems_of(result.1, specimen)
+
   var bytes = List<u8>(), problems = List<Problem>()
   for index, entry in specimen.entries {
-    labels = step_labels(entry)
-    for line in entry.lines {
-      reasons: List<Reason> = match line.content {
-        :comment => []
-        :unknown => [:unknown_line]
-        :specimen(name) if name.is_empty() => [:unnamed_specimen]
-        :specimen(_) if index > 0 => [:repeated_specimen(specimen.entries[0].lines[0].number)]
-        :specimen(_) => []
-        :step(name) => if step_names.is_usable(name) { [] } else { [:unusable_step_name] }
-        :fit(fit) => match fit_ranges(fit, labels) {
-          :ranges(text) => {
-            bytes.extend(with_ranges(line.bytes, text))
-            continue
-          }
-          :refused(reasons) => reasons
-        }
-      }
-
-      bytes.extend(line.bytes)
-      for reason in reasons { problems.push(Problem { line, reason }) }
+    invariant every i in 0..index { rules.covers_entry(problems, specimen.entries[i], i > 0) }
+    invariant every problem in problems {
+      any i in 0..index { rules.is_fault_of(problem, specimen.entries[i], i > 0) }
     }
+
+    first_use: Int? = if index > 0 { specimen.entries[0].lines[0].number } else { none }
+    problems.append(rewrite_entry(entry, first_use, edit bytes))
   }
 
   (bytes, problems)
 }
 
+// Adds the entry's lines to `bytes`, and returns its problems. `first_use` is the line where an
+// earlier entry had the same name.
+fn rewrite_entry(entry: Entry, first_use: Int?, edit bytes: List<u8>) -> List<Problem> {
+  spec is_repeat = first_use is not none
+  claim rules.covers_entry(result, entry, is_repeat)
+  claim every problem in result { rules.is_fault_of(problem, entry, is_repeat) }
+
+  labels = step_labels(entry)
+  var problems = List<Problem>()
+  for at, line in entry.lines {
+    invariant every done in entry.lines[..at] {
+      rules.is_sound_line(done.content, entry, is_repeat) or any problem in problems {
+        problem.line == done and rules.is_owed_reason(problem.reason, done.content, labels)
+      }
+    }
+
+    invariant every problem in problems { rules.is_fault_of(problem, entry, is_repeat) }
+
+    reasons: List<Reason> = match line.content {
+      :comment => []
+      :unknown => [:unknown_line]
+      :specimen(name) if name.is_empty() => [:unnamed_specimen]
+      :specimen(_) => if first_use is some(number) { [:repeated_specimen(number)] } else { [] }
+      :step(name) => if step_names.is_usable(name) { [] } else { [:unusable_step_name] }
+      :fit(fit) => match fit_ranges(fit, labels) {
+        :ranges(text) => {
+          bytes.extend(with_ranges(line.bytes, text))
+          continue
+        }
+        :refused(reasons) => reasons
+      }
+    }
+
+    prove reasons.is_empty() == rules.is_sound_line(line.content, entry, is_repeat)
+    prove if reasons.size > 0 { rules.is_owed_reason(reasons[0], line.content, labels) }
+    bytes.extend(line.bytes)
+    spec before = problems
+    problems.append(reasons.map(reason => Problem { line, reason }))
+    prove if reasons.size > 0 {
+      problems[before.size].line == line and problems[before.size].reason == reasons[0]
+    }
+  }
+
+  problems
+}
+
 fn step_labels(entry: Entry) -> List<Label> {
+  claim result == rules.labels_in(entry)
+
   step_names.labels(entry.lines.filter_map(line => if line.content is :step(name) {
     name
   } else {
@@ -111,6 +167,9 @@ fn fit_ranges(fit: Fit, labels: [Label]) -> FitOutcome {
 
   // A refusal with no reason would let the fit through with its mask.
   claim if result is :refused(reasons) { not reasons.is_empty() }
+
+  claim (result is :ranges(_)) == rules.is_sound_fit(fit, labels.size)
+  claim if result is :refused(reasons) { rules.is_owed_reason(reasons[0], :fit(fit), labels) }
 
   mask = fit.mask else return :refused([:invalid_mask(fit)])
   match fits.judge(fit.kind, mask, labels.size) {

@@ -12,11 +12,11 @@ pub data Faults {
 
 pub type Verdict = accepted(List<Run>) | no_steps | rejected(Faults)
 
-spec fn chooses_any(mask: U128) -> Bool {
+pub spec fn chooses_any(mask: U128) -> Bool {
   any step in 0..width { chooses(mask, step) }
 }
 
-spec fn stays_within(mask: U128, step_count: Int) -> Bool {
+pub spec fn stays_within(mask: U128, step_count: Int) -> Bool {
   every step in 0..width {
     if chooses(mask, step) { step < step_count }
   }
@@ -29,8 +29,14 @@ spec fn is_gap(mask: U128, step: Int) -> Bool {
     and (any later in step + 1..width { chooses(mask, later) })
 }
 
-spec fn is_one_run(mask: U128) -> Bool {
+pub spec fn is_one_run(mask: U128) -> Bool {
   chooses_any(mask) and every step in 0..width { not is_gap(mask, step) }
+}
+
+pub spec fn missing_steps(kind: Kind, mask: U128, step_count: Int) -> List<Int> {
+  claim every step in result { 0 <= step < step_count }
+
+  range_list(0, width).filter(step => kind == :line and step < step_count and is_gap(mask, step))
 }
 
 pub fn judge(kind: Kind, mask: U128, step_count: Size) -> Verdict {
@@ -70,6 +76,11 @@ pub fn judge(kind: Kind, mask: U128, step_count: Size) -> Verdict {
     }
   }
 
+  // Each missing step is listed once, and in order.
+  claim if result is :rejected(faults) {
+    faults.missing.map(step => Int(step)) == missing_steps(kind, mask, step_count)
+  }
+
   ranges = step_mask.runs(mask)
   first = ranges.first()?.first else return :no_steps
   last = ranges[ranges.size - 1].last
@@ -105,10 +116,22 @@ fn skipped_steps(mask: U128, from: Position, until: Position) -> List<Position> 
     result.has(step) == (from <= step < until and not chooses(mask, step))
   }
 
+  claim result.map(step => Int(step))
+    == range_list(0, width).filter(step => from <= step < until and not chooses(mask, step))
+
   var skipped = List<Position>()
+  prove range_list(0, from).filter(each => from <= each < until and not chooses(mask, each)).size
+    == 0
   for step in from..until {
+    invariant skipped.map(each => Int(each))
+      == range_list(0, step).filter(each => from <= each < until and not chooses(mask, each))
+
     if not step_mask.is_chosen(mask, step) { skipped.push(step) }
   }
 
+  spec end = max(from, until)
+  prove range_list(0, width) == range_list(0, end) + range_list(end, width)
+  prove range_list(end, width).filter(each => from <= each < until and not chooses(mask, each)).size
+    == 0
   skipped
 }

@@ -1,0 +1,81 @@
+// When a specimen converts, and what's owed for it either way, for claims.
+import ./convert { Problem, Reason }
+import ./fits
+import ./legacy { Content, Entry, Fit, Specimen }
+import ./step_names
+
+// A fit is judged against the steps of its own entry, wherever they are in it.
+pub spec fn names_in(entry: Entry) -> List<List<u8>> {
+  claim result.size == entry.lines.count(line => line.content is :step(_)) by {
+    prove every n in 0..=entry.lines.size {
+      entry.lines[..n].filter_map(line => if line.content is :step(name) {
+        name
+      } else {
+        none
+      }).size == entry.lines[..n].count(line => line.content is :step(_))
+    }
+  }
+
+  entry.lines.filter_map(line => if line.content is :step(name) { name } else { none })
+}
+
+pub spec fn labels_in(entry: Entry) -> List<List<u8>> { step_names.labels_of(names_in(entry)) }
+
+pub spec fn is_sound_fit(fit: Fit, step_count: Int) -> Bool {
+  fit.mask is some(mask)
+    and fits.stays_within(mask, step_count)
+    and if fit.kind == :line { fits.is_one_run(mask) } else { fits.chooses_any(mask) }
+}
+
+// `is_repeat` says that an earlier entry of the file has the same name as this one.
+pub spec fn is_sound_line(content: Content, entry: Entry, is_repeat: Bool) -> Bool {
+  match content {
+    :comment => true
+    :unknown => false
+    :specimen(name) => name.size > 0 and not is_repeat
+    :step(name) => step_names.is_plain_name(name)
+    :fit(fit) => is_sound_fit(fit, names_in(entry).size)
+  }
+}
+
+pub spec fn is_sound_entry(entry: Entry, is_repeat: Bool) -> Bool {
+  every line in entry.lines { is_sound_line(line.content, entry, is_repeat) }
+}
+
+pub spec fn is_sound(specimen: Specimen) -> Bool {
+  every index, entry in specimen.entries { is_sound_entry(entry, index > 0) }
+}
+
+// The labels of the steps that a line fit skips, in order.
+pub spec fn missing_labels(fit: Fit, labels: [List<u8>]) -> List<List<u8>> {
+  mask = fit.mask else return []
+  fits.missing_steps(fit.kind, mask, labels.size).map(step => labels[step])
+}
+
+// A fit with gaps is owed their names. Any reason will do for another fault.
+pub spec fn is_owed_reason(reason: Reason, content: Content, labels: [List<u8>]) -> Bool {
+  :fit(fit) = content else return true
+  missing_labels(fit, labels).size == 0
+    or (reason is :gaps(named, missing) and named == fit and missing == missing_labels(fit, labels))
+}
+
+// True if each faulty line of an entry has a problem.
+pub spec fn covers_entry(problems: [Problem], entry: Entry, is_repeat: Bool) -> Bool {
+  every line in entry.lines {
+    is_sound_line(line.content, entry, is_repeat) or any problem in problems {
+      problem.line == line and is_owed_reason(problem.reason, line.content, labels_in(entry))
+    }
+  }
+}
+
+pub spec fn is_fault_of(problem: Problem, entry: Entry, is_repeat: Bool) -> Bool {
+  entry.lines.has(problem.line) and not is_sound_line(problem.line.content, entry, is_repeat)
+}
+
+// True if the problems are about all of a specimen's faulty lines, and no others.
+pub spec fn are_problems_of(problems: [Problem], specimen: Specimen) -> Bool {
+  (every index, entry in specimen.entries { covers_entry(problems, entry, index > 0) })
+    and every problem in problems {
+      any index, entry in specimen.entries { is_fault_of(problem, entry, index > 0) }
+    }
+}
