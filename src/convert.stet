@@ -41,10 +41,20 @@ pub fn file(file: legacy.File) -> Conversion {
   spec sound = file.specimens.filter(specimen => rules.is_sound(specimen))
   spec unsound = file.specimens.filter(specimen => not rules.is_sound(specimen))
   claim result.converted.size == sound.size and result.rejected.size == unsound.size
-  claim every at, specimen in result.converted { specimen.name == sound[at].name }
+  claim every at, specimen in result.converted {
+    specimen.name == sound[at].name and specimen.bytes == rules.converted_specimen(sound[at])
+  }
+
   claim every at, specimen in result.rejected {
     specimen.name == unsound[at].name and rules.are_problems_of(specimen.problems, unsound[at])
   }
+
+  // Before the first specimen, each line is a comment that's kept, or else is a problem.
+  claim result.heading
+    == file.byte_order_mark
+      + file.preamble.filter(line => line.content is :comment).flat_map(line => line.bytes)
+  claim result.stray_lines.map(problem => problem.line)
+    == file.preamble.filter(line => line.content is not :comment)
 
   var heading = copy file.byte_order_mark, stray_lines = List<Problem>()
   for line in file.preamble {
@@ -61,7 +71,10 @@ pub fn file(file: legacy.File) -> Conversion {
     spec bad = file.specimens[..done].filter(each => not rules.is_sound(each))
 
     invariant converted.size == good.size and rejected.size == bad.size
-    invariant every at, each in converted { each.name == good[at].name }
+    invariant every at, each in converted {
+      each.name == good[at].name and each.bytes == rules.converted_specimen(good[at])
+    }
+
     invariant every at, each in rejected {
       each.name == bad[at].name and rules.are_problems_of(each.problems, bad[at])
     }
@@ -79,6 +92,11 @@ pub fn file(file: legacy.File) -> Conversion {
 
 // Returns the converted file, or none if no specimen would be in it.
 pub fn Conversion.contents(self) -> List<u8>? {
+  claim (result is none) == @converted.is_empty()
+  claim if result is some(bytes) {
+    bytes == @heading + @converted.flat_map(specimen => specimen.bytes)
+  }
+
   if @converted.is_empty() { return none }
   var contents = copy @heading
   for specimen in @converted { contents.extend(specimen.bytes) }
@@ -89,9 +107,14 @@ pub fn Conversion.contents(self) -> List<u8>? {
 fn rewrite_specimen(specimen: Specimen) -> (List<u8>, List<Problem>) {
   claim result.1.is_empty() == rules.is_sound(specimen)
   claim rules.are_problems_of(result.1, specimen)
+  claim if rules.is_sound(specimen) { result.0 == rules.converted_specimen(specimen) }
 
   var bytes = List<u8>(), problems = List<Problem>()
   for index, entry in specimen.entries {
+    invariant if rules.is_sound(specimen) {
+      bytes == specimen.entries[..index].flat_map(done => rules.converted_entry(done))
+    }
+
     invariant every i in 0..index { rules.covers_entry(problems, specimen.entries[i], i > 0) }
     invariant every problem in problems {
       any i in 0..index { rules.is_fault_of(problem, specimen.entries[i], i > 0) }
@@ -108,12 +131,22 @@ fn rewrite_specimen(specimen: Specimen) -> (List<u8>, List<Problem>) {
 // earlier entry had the same name.
 fn rewrite_entry(entry: Entry, first_use: Int?, edit bytes: List<u8>) -> List<Problem> {
   spec is_repeat = first_use is not none
+  claim if rules.is_sound_entry(entry, is_repeat) {
+    bytes == old bytes + rules.converted_entry(entry)
+  }
+
   claim rules.covers_entry(result, entry, is_repeat)
   claim every problem in result { rules.is_fault_of(problem, entry, is_repeat) }
 
   labels = step_labels(entry)
   var problems = List<Problem>()
   for at, line in entry.lines {
+    invariant if rules.is_sound_entry(entry, is_repeat) {
+      bytes
+        == old bytes
+          + entry.lines[..at].flat_map(done => rules.converted_line(done, rules.labels_in(entry)))
+    }
+
     invariant every done in entry.lines[..at] {
       rules.is_sound_line(done.content, entry, is_repeat) or any problem in problems {
         problem.line == done and rules.is_owed_reason(problem.reason, done.content, labels)
@@ -169,6 +202,7 @@ fn fit_ranges(fit: Fit, labels: [Label]) -> FitOutcome {
   claim if result is :refused(reasons) { not reasons.is_empty() }
 
   claim (result is :ranges(_)) == rules.is_sound_fit(fit, labels.size)
+  claim if result is :ranges(text) { text == rules.ranges_of(fit, labels) }
   claim if result is :refused(reasons) { rules.is_owed_reason(reasons[0], :fit(fit), labels) }
 
   mask = fit.mask else return :refused([:invalid_mask(fit)])

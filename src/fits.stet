@@ -57,6 +57,8 @@ pub fn judge(kind: Kind, mask: U128, step_count: Size) -> Verdict {
     }
   }
 
+  claim if result is :accepted(ranges) { ranges == step_mask.runs(mask) }
+
   // Nobody gets a range of steps that weren't measured, or a line in pieces.
   claim if result is :accepted(ranges) {
     every range in ranges { range.last < step_count }

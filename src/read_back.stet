@@ -21,6 +21,14 @@ pub spec fn ranges_in(text: [u8], labels: [List<u8>]) -> List<(Int, Int)?> {
     .map(piece => if piece.starts_with(" ") { ends_of(piece[1..], labels) } else { none })
 }
 
+pub spec fn is_readable(text: [u8], labels: [List<u8>]) -> Bool {
+  every range in ranges_in(text, labels) { range is some((first, last)) and first <= last }
+}
+
+pub spec fn names_step(text: [u8], labels: [List<u8>], step: Int) -> Bool {
+  any range in ranges_in(text, labels) { range is some((first, last)) and first <= step <= last }
+}
+
 spec fn is_through_at(text: [u8], at: Int) -> Bool {
   appears_at(text, "through", at)
     and (at == 0 or text[at - 1] == ' ')

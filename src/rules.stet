@@ -1,8 +1,12 @@
 // When a specimen converts, and what's owed for it either way, for claims.
 import ./convert { Problem, Reason }
 import ./fits
-import ./legacy { Content, Entry, Fit, Specimen }
+import ./legacy { Content, Entry, Fit, Line, Specimen }
+import ./read_back
+import ./step_mask { chooses, width }
 import ./step_names
+
+const whitespace = ascii_set(" \t\n\r\u{c}")
 
 // A fit is judged against the steps of its own entry, wherever they are in it.
 pub spec fn names_in(entry: Entry) -> List<List<u8>> {
@@ -44,6 +48,44 @@ pub spec fn is_sound_entry(entry: Entry, is_repeat: Bool) -> Bool {
 
 pub spec fn is_sound(specimen: Specimen) -> Bool {
   every index, entry in specimen.entries { is_sound_entry(entry, index > 0) }
+}
+
+pub spec fn ranges_of(fit: Fit, labels: [List<u8>]) -> List<u8> {
+  mask = fit.mask else return []
+  step_names.written_ranges(step_mask.runs(mask), labels)
+}
+
+// Only what follows a fit's colon changes.
+pub spec fn converted_line(line: Line, labels: [List<u8>]) -> List<u8> {
+  :fit(fit) = line.content else return line.bytes
+  ending = line.bytes[line.bytes.trim_end_chars(whitespace).size..]
+  line.bytes.cut(':').0 + ": steps " + ranges_of(fit, labels) + ending
+}
+
+pub spec fn converted_entry(entry: Entry) -> List<u8> {
+  entry.lines.flat_map(line => converted_line(line, labels_in(entry)))
+}
+
+pub spec fn converted_specimen(specimen: Specimen) -> List<u8> {
+  specimen.entries.flat_map(entry => converted_entry(entry))
+}
+
+// Reading a converted fit's ranges by their names gives back its mask, with no other step.
+pub proof fn converted_fit_reads_back(entry: Entry, line: Line, step: Int) {
+  require is_sound_entry(entry, false) and entry.lines.has(line)
+  claim if line.content is :fit(fit) {
+    fit.mask is some(mask)
+      and read_back.is_readable(ranges_of(fit, labels_in(entry)), labels_in(entry))
+      and read_back.names_step(ranges_of(fit, labels_in(entry)), labels_in(entry), step)
+        == (0 <= step < width and chooses(mask, step))
+  }
+
+  :fit(fit) = line.content else return
+  mask = fit.mask else return
+  ranges = step_mask.runs(mask)
+  prove every range in ranges { chooses(mask, range.last) }
+  read_back.plain_names_give_clear_labels(names_in(entry))
+  read_back.ranges_read_back(ranges, labels_in(entry))
 }
 
 // The labels of the steps that a line fit skips, in order.

@@ -52,6 +52,9 @@ pub fn runs(mask: U128) -> List<Run> {
     every i in 0..j { result[i].last + 1 < result[j].first }
   }
 
+  claim never panics
+  claim terminates
+
   var found = List<Run>()
   for step in 0..width {
     if not is_chosen(mask, step) { continue }
