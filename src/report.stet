@@ -1,6 +1,6 @@
 // The report of all that wasn't converted. It never names a specimen that was.
 import printf
-import ./convert { Conversion, Problem }
+import ./convert { Conversion, Problem, Rejected }
 import ./legacy { Fit }
 
 pub type Report {
@@ -10,9 +10,32 @@ pub type Report {
   skipped_files: Int = 0,
 }
 
-pub fn Report.new() -> Report { Report {} }
+pub fn Report.new() -> Report {
+  claim not result.has_problems()
+
+  Report {}
+}
 
 pub fn Report.add_file(edit self, name: Str, conversion: Conversion) {
+  spec has_specimens = conversion.converted.size + conversion.rejected.size > 0
+
+  // Whatever is left out counts as a problem, and nothing else does.
+  claim @has_problems()
+    == (old @has_problems()
+      or not has_specimens
+      or conversion.rejected.size + conversion.stray_lines.size > 0)
+  claim @converted == old @converted + conversion.converted.size
+  claim @rejected == old @rejected + conversion.rejected.size
+  claim (old @sections).bytes.is_prefix_of(@sections.bytes)
+
+  // Each rejected specimen gets one section, and a converted one gets none.
+  claim if has_specimens {
+    @sections
+      == old @sections
+        + stray_section(name, conversion.stray_lines)
+        + conversion.rejected.flat_map(specimen => specimen_section(name, specimen).bytes)
+  }
+
   if conversion.converted.is_empty() and conversion.rejected.is_empty() {
     @add_skipped_file(name, "it has no specimen line")
     return
@@ -20,17 +43,14 @@ pub fn Report.add_file(edit self, name: Str, conversion: Conversion) {
 
   @converted += conversion.converted.size
   @rejected += conversion.rejected.size
-  if not conversion.stray_lines.is_empty() {
-    @add_section("{shown(name)}: before the first specimen", conversion.stray_lines)
-  }
-
-  for specimen in conversion.rejected {
-    label = if specimen.name.is_empty() { "(no name)" } else { shown(specimen.name) }
-    @add_section("{shown(name)}: specimen {label}", specimen.problems)
-  }
+  @sections.add(stray_section(name, conversion.stray_lines))
+  @sections.add(conversion.rejected.map(specimen => specimen_section(name, specimen)).join(""))
 }
 
 pub fn Report.add_skipped_file(edit self, name: Str, why: Str) {
+  claim @has_problems()
+  claim (old @sections).bytes.is_prefix_of(@sections.bytes)
+
   @skipped_files += 1
   @sections.add("\n{shown(name)}: skipped, because {why}\n")
 }
@@ -44,13 +64,44 @@ pub fn Report.summary(self) -> Text {
   "{counts}, {@skipped_files.with_noun("file", "files")} skipped"
 }
 
-pub fn Report.text(self) -> Text { "{@summary()}\n{@sections}" }
+pub fn Report.text(self) -> Text {
+  claim result == @summary() + "\n" + @sections
 
-fn Report.add_section(edit self, title: Str, problems: [Problem]) {
-  @sections.add("\n{title}\n")
-  for problem in problems {
-    @sections.add("  line {problem.line.number}: {describe(problem)}\n")
+  "{@summary()}\n{@sections}"
+}
+
+fn stray_section(file_name: Str, problems: [Problem]) -> Text {
+  claim result.is_empty() == problems.is_empty()
+  claim result.ends_with(problem_lines(problems))
+
+  if problems.is_empty() { return "" }
+  "\n{shown(file_name)}: before the first specimen\n{problem_lines(problems)}"
+}
+
+fn specimen_section(file_name: Str, specimen: Rejected) -> Text {
+  claim result.size > 0
+  claim if specimen.name.size > 0 {
+    result
+      == "\n{shown(file_name)}: specimen {shown(specimen.name)}\n{problem_lines(specimen.problems)}"
   }
+
+  label = if specimen.name.is_empty() { "(no name)" } else { shown(specimen.name) }
+  "\n{shown(file_name)}: specimen {label}\n{problem_lines(specimen.problems)}"
+}
+
+fn problem_lines(problems: [Problem]) -> Text {
+  claim result == problems.flat_map(problem => problem_line(problem).bytes)
+
+  problems.map(problem => problem_line(problem)).join("")
+}
+
+fn problem_line(problem: Problem) -> Text {
+  claim result.starts_with("  line {problem.line.number}: ")
+  claim if problem.reason is :gaps(_, missing) {
+    result.bytes.ends_with(" missing " + shown(missing.join("; ")) + "\n")
+  }
+
+  "  line {problem.line.number}: {describe(problem)}\n"
 }
 
 fn describe(problem: Problem) -> Text {
@@ -73,5 +124,8 @@ fn title(fit: Fit) -> Text { "{fit.kind.name} fit \"{shown(fit.name)}\"" }
 
 // Makes a file's bytes safe to read in a terminal, and keeps them on one line.
 fn shown(bytes: [u8]) -> Text {
+  claim every byte in result.bytes { byte >= ' ' }
+  claim if every byte in bytes { ' ' <= byte <= '~' } { result == bytes }
+
   printf.replace_control_chars(bytes.utf8_lossy().replace("\t", " "))
 }
