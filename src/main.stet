@@ -1,7 +1,7 @@
 // demag-ranges LEGACY OUT
 import cli
 import error
-import file_trees
+import file_trees { TreeWriter }
 import io
 import system
 import ./convert
@@ -16,8 +16,28 @@ data Options {
 
 Options is cli.Cli { legacy as "LEGACY", out as "OUT" }
 
+// Nothing is written except through the new folder.
+claim never uses files except [
+  files.read,
+  file_trees.save_tree_with,
+  TreeWriter.add_folder,
+  TreeWriter.add_file,
+]
+
 // OUT appears whole or not at all, so its files and its report are always from the same run.
 fn convert_folder(folder: Path, out: Path) -> Report {
+  // No file is passed over, unless it's hidden.
+  claim before convert_files(_, given, _) {
+    any io.list_names(listed) returned all {
+      listed == folder and given == all.filter(name => not name.starts_with("."))
+    }
+  }
+
+  claim if succeeds { convert_files(folder, _, _) returned result }
+  claim before file_trees.save_tree_with(to, _, _) {
+    to == out and io.is_within(out, folder) returned false
+  }
+
   names = io.list_names(folder).filter(name => not name.starts_with("."))
   if names.is_empty() { fail error.other("LEGACY has no files in it") }
   if io.is_within(out, folder) { fail error.other("OUT has to be outside LEGACY") }
@@ -32,33 +52,72 @@ fn convert_folder(folder: Path, out: Path) -> Report {
 
   var report = Report.new()
   file_trees.save_tree_with(out, options, (edit tree) => {
-    tree.add_folder("converted")
-    for name in names {
-      path: Path = "{folder}/{name}"
-      if io.stat(path) is some(stat) and stat.kind is not :file {
-        report.add_skipped_file(
-          name,
-          if stat.kind is :folder { "it's a folder" } else { "it isn't an ordinary file" },
-        )
-        continue
-      }
-
-      // A file that can't be read ends the run, since its specimens couldn't be accounted for.
-      bytes = io.read(path)
-      conversion = convert.file(legacy.parse(bytes))
-      report.add_file(name, conversion)
-      if conversion.contents() is some(contents) {
-        tree.add_file("converted/{name}", add => add(contents))
-      }
-    }
-
-    tree.add_file("report.txt", add => add(report.text()))
+    report = convert_files(folder, names, edit tree)
   })
 
   report
 }
 
+fn convert_files(folder: Path, names: [Text], edit tree: TreeWriter) -> Report {
+  claim if succeeds {
+    every name in names { convert_file(folder, name, _, _) returned _ }
+  }
+
+  claim if succeeds {
+    last save(_, to, contents) returned _ and to == "report.txt" and contents == result.text()
+  }
+
+  var report = Report.new()
+  tree.add_folder("converted")
+  for name in names { convert_file(folder, name, edit tree, edit report) }
+  save(edit tree, "report.txt", report.text())
+  report
+}
+
+fn convert_file(folder: Path, name: Str, edit tree: TreeWriter, edit report: Report) {
+  // Unless the file is reported as skipped, it's read, and all that it holds is converted.
+  claim if succeeds {
+    Report.add_skipped_file(_, name, _) called or io.read returned _
+  }
+
+  claim after io.read returned all { legacy.parse(all) called }
+  claim after legacy.parse returned file { convert.file(file) called }
+
+  // The result goes to both the report and the new folder, and just once.
+  claim after convert.file returned found { Report.add_file(_, name, found) called }
+  claim after convert.file returned found {
+    fails or found.converted.is_empty() or any save(_, to, saved) returned _ {
+      to == "converted/{name}" and found.contents() is some(whole) and saved == whole
+    }
+  }
+
+  claim save.calls.size <= 1 and Report.add_file.calls.size <= 1
+
+  path: Path = "{folder}/{name}"
+  if io.stat(path) is some(stat) and stat.kind is not :file {
+    report.add_skipped_file(
+      name,
+      if stat.kind is :folder { "it's a folder" } else { "it isn't an ordinary file" },
+    )
+    return
+  }
+
+  // A file that can't be read ends the run, since its specimens couldn't be accounted for.
+  bytes = io.read(path)
+  conversion = convert.file(legacy.parse(bytes))
+  report.add_file(name, conversion)
+  if conversion.contents() is some(contents) { save(edit tree, "converted/{name}", contents) }
+}
+
+fn save(edit tree: TreeWriter, name: Str, contents: [u8]) {
+  tree.add_file(name, add => add(contents))
+}
+
 fn main() -> u8 {
+  claim after convert_folder returned report {
+    result == if report.has_problems() { 1 } else { 0 }
+  }
+
   options = cli.read<Options>("demag-ranges") catch e { return cli.report(e) }
   out = options.out.path()
   report = convert_folder(options.legacy.path(), out) catch e {
