@@ -1,5 +1,6 @@
 // Rewrites each specimen of a legacy file, or finds all that's wrong with it.
 import ./fits
+import ./layout
 import ./legacy { Entry, Fit, Line, Specimen }
 import ./rules
 import ./step_names { Label }
@@ -24,6 +25,44 @@ pub data Conversion {
   stray_lines: List<Problem>,  // anything else that's there
   converted: List<Converted>,
   rejected: List<Rejected>,
+}
+
+pub fn from_bytes(bytes: [u8]) -> Conversion {
+  spec lines = layout.file_lines(bytes)
+  claim result == file(legacy.parse(bytes))
+
+  // The name on a `specimen` line is on one side, just once, and no other name is on either.
+  claim every name: [u8] {
+    result.converted.count(specimen => specimen.name == name)
+        + result.rejected.count(specimen => specimen.name == name)
+      == if layout.has_specimen(lines, name) { 1 } else { 0 }
+  }
+
+  // Two specimens with one name are never merged into a converted one.
+  claim every specimen in result.converted { not layout.repeats_specimen(lines, specimen.name) }
+
+  parsed = legacy.parse(bytes)
+  prove every specimen in parsed.specimens {
+    layout.specimen_name(lines[layout.start_of(specimen.entries[0])]) == specimen.name
+  }
+
+  prove every name: [u8] {
+    parsed.specimens.count(specimen => specimen.name == name)
+      == if layout.has_specimen(lines, name) { 1 } else { 0 }
+  } by {
+    legacy.distinct_name_counts_once(parsed.specimens, name)
+    prove layout.has_specimen(lines, name)
+      == any specimen in parsed.specimens { specimen.name == name }
+  }
+
+  prove every specimen in parsed.specimens {
+    if layout.repeats_specimen(lines, specimen.name) { not rules.is_sound(specimen) }
+  } by {
+    prove specimen.entries.size > 1
+    prove not rules.is_sound_line(specimen.entries[1].lines[0].content, specimen.entries[1], true)
+  }
+
+  file(parsed)
 }
 
 pub fn file(file: legacy.File) -> Conversion {

@@ -83,6 +83,16 @@ pub spec fn specimen_name(line: [u8]) -> [u8]? {
   if first_word(line.trim()) == "specimen" { after_first_word(line.trim()) } else { none }
 }
 
+pub spec fn has_specimen(lines: [List<u8>], name: [u8]) -> Bool {
+  any line in lines { specimen_name(line) == name }
+}
+
+pub spec fn repeats_specimen(lines: [List<u8>], name: [u8]) -> Bool {
+  any at, line in lines {
+    specimen_name(line) == name and has_specimen(lines[..at], name)
+  }
+}
+
 pub spec fn is_line_of(lines: [List<u8>], line: Line) -> Bool {
   1 <= line.number <= lines.size
     and line.bytes == lines[line.number - 1]

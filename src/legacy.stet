@@ -32,10 +32,16 @@ const utf8_mark = "\u{feff}"
 const line_breaks = ascii_set("\r\n")
 const blanks = ascii_set(" \t")
 
-spec fn has_distinct_names(specimens: [Specimen]) -> Bool {
+pub spec fn has_distinct_names(specimens: [Specimen]) -> Bool {
   every j in 0..specimens.size {
     every i in 0..j { specimens[i].name != specimens[j].name }
   }
+}
+
+pub proof fn distinct_name_counts_once(specimens: [Specimen], name: [u8]) {
+  require has_distinct_names(specimens)
+  claim specimens.count(specimen => specimen.name == name)
+    == if (any specimen in specimens { specimen.name == name }) { 1 } else { 0 }
 }
 
 pub fn parse(bytes: [u8]) -> File {

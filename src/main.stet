@@ -5,7 +5,6 @@ import file_trees { TreeWriter }
 import io
 import system
 import ./convert
-import ./legacy
 import ./report { Report }
 
 // Rewrites the hex step masks in a folder of legacy lab files as named ranges of steps.
@@ -80,12 +79,11 @@ fn convert_file(folder: Path, name: Str, edit tree: TreeWriter, edit report: Rep
     Report.add_skipped_file(_, name, _) called or io.read returned _
   }
 
-  claim after io.read returned all { legacy.parse(all) called }
-  claim after legacy.parse returned file { convert.file(file) called }
+  claim after io.read returned all { convert.from_bytes(all) called }
 
   // The result goes to both the report and the new folder, and just once.
-  claim after convert.file returned found { Report.add_file(_, name, found) called }
-  claim after convert.file returned found {
+  claim after convert.from_bytes returned found { Report.add_file(_, name, found) called }
+  claim after convert.from_bytes returned found {
     fails or found.converted.is_empty() or any save(_, to, saved) returned _ {
       to == "converted/{name}" and found.contents() is some(whole) and saved == whole
     }
@@ -104,7 +102,7 @@ fn convert_file(folder: Path, name: Str, edit tree: TreeWriter, edit report: Rep
 
   // A file that can't be read ends the run, since its specimens couldn't be accounted for.
   bytes = io.read(path)
-  conversion = convert.file(legacy.parse(bytes))
+  conversion = convert.from_bytes(bytes)
   report.add_file(name, conversion)
   if conversion.contents() is some(contents) { save(edit tree, "converted/{name}", contents) }
 }

@@ -14,6 +14,11 @@ pub spec fn chooses(mask: U128, step: Int) -> Bool {
   has_bit(mask.low, step) or has_bit(mask.high, step - 64)
 }
 
+// The chosen steps are the set bits of the number that the hex digits spell.
+pub proof fn chooses_the_bits_of_its_value(mask: U128, step: Position) {
+  claim chooses(mask, step) == ((mask.value() >> step) % 2 == 1) by { cases step }
+}
+
 // Reads hex digits in either case. Returns none if they aren't a number of at most 128 bits.
 pub fn from_hex(digits: [u8]) -> U128? {
   claim if result is some(mask) { mask.value() == value_of_digits(digits, 16) }
