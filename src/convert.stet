@@ -42,6 +42,8 @@ pub fn from_bytes(bytes: [u8]) -> Conversion {
   claim every specimen in result.converted { not layout.repeats_specimen(lines, specimen.name) }
 
   parsed = legacy.parse(bytes)
+
+  // Each specimen comes from a `specimen` line, and each name on such a line has one specimen.
   prove every specimen in parsed.specimens {
     layout.specimen_name(lines[layout.start_of(specimen.entries[0])]) == specimen.name
   }
@@ -50,15 +52,14 @@ pub fn from_bytes(bytes: [u8]) -> Conversion {
     parsed.specimens.count(specimen => specimen.name == name)
       == if layout.has_specimen(lines, name) { 1 } else { 0 }
   } by {
-    legacy.distinct_name_counts_once(parsed.specimens, name)
     prove layout.has_specimen(lines, name)
       == any specimen in parsed.specimens { specimen.name == name }
   }
 
+  // A repeated name gives a second entry, whose first line is a fault.
   prove every specimen in parsed.specimens {
     if layout.repeats_specimen(lines, specimen.name) { not rules.is_sound(specimen) }
   } by {
-    prove specimen.entries.size > 1
     prove not rules.is_sound_line(specimen.entries[1].lines[0].content, specimen.entries[1], true)
   }
 
@@ -110,10 +111,6 @@ pub fn file(file: legacy.File) -> Conversion {
     spec bad = file.specimens[..done].filter(each => not rules.is_sound(each))
 
     invariant converted.size == good.size and rejected.size == bad.size
-    invariant every at, each in converted {
-      each.name == good[at].name and each.bytes == rules.converted_specimen(good[at])
-    }
-
     invariant every at, each in rejected {
       each.name == bad[at].name and rules.are_problems_of(each.problems, bad[at])
     }
@@ -150,15 +147,6 @@ fn rewrite_specimen(specimen: Specimen) -> (List<u8>, List<Problem>) {
 
   var bytes = List<u8>(), problems = List<Problem>()
   for index, entry in specimen.entries {
-    invariant if rules.is_sound(specimen) {
-      bytes == specimen.entries[..index].flat_map(done => rules.converted_entry(done))
-    }
-
-    invariant every i in 0..index { rules.covers_entry(problems, specimen.entries[i], i > 0) }
-    invariant every problem in problems {
-      any i in 0..index { rules.is_fault_of(problem, specimen.entries[i], i > 0) }
-    }
-
     first_use: Int? = if index > 0 { specimen.entries[0].lines[0].number } else { none }
     problems.append(rewrite_entry(entry, first_use, edit bytes))
   }
@@ -191,8 +179,6 @@ fn rewrite_entry(entry: Entry, first_use: Int?, edit bytes: List<u8>) -> List<Pr
         problem.line == done and rules.is_owed_reason(problem.reason, done.content, labels)
       }
     }
-
-    invariant every problem in problems { rules.is_fault_of(problem, entry, is_repeat) }
 
     reasons: List<Reason> = match line.content {
       :comment => []

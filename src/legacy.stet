@@ -32,16 +32,10 @@ const utf8_mark = "\u{feff}"
 const line_breaks = ascii_set("\r\n")
 const blanks = ascii_set(" \t")
 
-pub spec fn has_distinct_names(specimens: [Specimen]) -> Bool {
+spec fn has_distinct_names(specimens: [Specimen]) -> Bool {
   every j in 0..specimens.size {
     every i in 0..j { specimens[i].name != specimens[j].name }
   }
-}
-
-pub proof fn distinct_name_counts_once(specimens: [Specimen], name: [u8]) {
-  require has_distinct_names(specimens)
-  claim specimens.count(specimen => specimen.name == name)
-    == if (any specimen in specimens { specimen.name == name }) { 1 } else { 0 }
 }
 
 pub fn parse(bytes: [u8]) -> File {
@@ -97,8 +91,6 @@ fn read_entries(lines: [[u8]]) -> (List<Line>, List<Entry>) {
 
   var preamble = List<Line>(), entries = List<Entry>()
   for index, written in lines {
-    invariant layout.is_stretch_of(lines, 0, preamble)
-    invariant every line in preamble { line.content is not :specimen(_) }
     invariant if entries.is_empty() {
       preamble.size == index
     } else {
@@ -115,12 +107,6 @@ fn read_entries(lines: [[u8]]) -> (List<Line>, List<Entry>) {
 
     invariant if entries.last() is some(entry) {
       layout.start_of(entry) + entry.lines.size == index
-    }
-
-    invariant layout.are_in_order(entries)
-    invariant every at in 0..index {
-      layout.specimen_name(lines[at]) is none
-        or any entry in entries { layout.start_of(entry) == at }
     }
 
     line = Line { number: index + 1, bytes: written, content: parse_line(written.trim()) }

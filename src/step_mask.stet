@@ -16,7 +16,7 @@ pub spec fn chooses(mask: U128, step: Int) -> Bool {
 
 // The chosen steps are the set bits of the number that the hex digits spell.
 pub proof fn chooses_the_bits_of_its_value(mask: U128, step: Position) {
-  claim chooses(mask, step) == ((mask.value() >> step) % 2 == 1) by { cases step }
+  claim chooses(mask, step) == ((mask.value() >> step) % 2 == 1)
 }
 
 // Reads hex digits in either case. Returns none if they aren't a number of at most 128 bits.

@@ -40,13 +40,12 @@ pub proof fn labels_differ(names: [List<u8>], earlier: Int, later: Int) {
 
   (a, b) = (names[earlier], names[later])
   (m, n) = (names[..earlier + 1].count_of(a), names[..later + 1].count_of(b))
+
+  // Of two steps with one name, the later has the higher number.
   prove if a == b { 1 <= m < n <= names.count_of(a) }
-  prove a + " #" + signed_decimal(m) == (a + " ") + ['#'] + signed_decimal(m)
-  prove b + " #" + signed_decimal(n) == (b + " ") + ['#'] + signed_decimal(n)
+
+  // No name has a "#", so a numbered label splits into its name and its number in just one way.
   joined_parts_match(a + " ", signed_decimal(m), '#', b + " ", signed_decimal(n))
-  distinct_ints_print_differently(m, n)
-  prove (a + " #" + signed_decimal(m))[a.size + 1] == '#'
-  prove (b + " #" + signed_decimal(n))[b.size + 1] == '#'
 }
 
 // False for a name that could be mistaken for the punctuation of a range.

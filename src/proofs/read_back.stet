@@ -20,48 +20,6 @@ pub proof fn plain_names_give_clear_labels(names: [List<u8>]) {
 proof fn plain_name_is_clear(name: [u8], number: Int) {
   require step_names.is_plain_name(name) and number >= 0
   claim is_clear(name) and is_clear(name + " #" + signed_decimal(number))
-
-  prove every at in 0..name.size { not is_through_at(name, at) } by { through_is_a_word(name, at) }
-  prove every digit in signed_decimal(number) { '0' <= digit <= '9' }
-
-  label = name + " #" + signed_decimal(number)
-  prove every at in name.size..label.size { label[at] <= '9' }
-  prove every at in 0..label.size {
-    if is_through_at(label, at) { is_through_at(name, at) }
-  }
-}
-
-proof fn through_is_a_word(text: [u8], at: Int) {
-  decreases text.size
-  claim if is_through_at(text, at) { text.word_list().has("through") }
-
-  if not is_through_at(text, at) { return }
-  prove text[at] == 't'
-  start = text.word_start(0)
-  end = text.word_end(start + 1)
-  if start == at {
-    prove every i in at..at + 7 { text[i] >= 'a' }
-    prove end == at + 7
-    prove text[start..end] == "through"
-  } else {
-    prove end < at
-    prove is_through_at(text[end..], at - end)
-    through_is_a_word(text[end..], at - end)
-  }
-}
-
-proof fn label_is_found(labels: [List<u8>], step: Int) {
-  require are_clear(labels) and 0 <= step < labels.size
-  claim labels.find(labels[step]) == step
-}
-
-proof fn clear_label_is_no_range(label: [u8]) {
-  require is_clear(label)
-  claim label.find_bytes(" through ") is none
-
-  prove every at in 0..label.size {
-    if appears_at(label, " through ", at) { is_through_at(label, at + 1) }
-  }
 }
 
 proof fn range_splits_at_through(from: [u8], to: [u8]) {
@@ -70,10 +28,6 @@ proof fn range_splits_at_through(from: [u8], to: [u8]) {
 
   range = from + " through " + to
   prove appears_at(range, " through ", from.size)
-  prove range[from.size] == ' '
-  prove every at in 0..from.size {
-    if appears_at(range, " through ", at) { is_through_at(from, at + 1) }
-  }
 }
 
 proof fn range_reads_back(range: step_mask.Run, labels: [List<u8>]) {
@@ -82,9 +36,6 @@ proof fn range_reads_back(range: step_mask.Run, labels: [List<u8>]) {
     == (Int(range.first), Int(range.last))
   claim not step_names.written_range(range, labels).has(';')
 
-  label_is_found(labels, range.first)
-  label_is_found(labels, range.last)
-  clear_label_is_no_range(labels[range.first])
   range_splits_at_through(labels[range.first], labels[range.last])
 }
 
