@@ -1,7 +1,7 @@
 // What a legacy file's bytes mean, for claims. This follows the table in README.md, and shares no
 // code with the reader.
 import u128 { U128 }
-import ./legacy { Content, Entry, Line }
+import ./legacy { Content, Entry, Line, Specimen }
 
 spec fn first_line_size(bytes: [u8]) -> Int {
   claim min(1, bytes.size) <= result <= bytes.size
@@ -135,5 +135,16 @@ pub spec fn is_entry_of(lines: [List<u8>], entry: Entry) -> Bool {
 pub spec fn are_in_order(entries: [Entry]) -> Bool {
   every j in 0..entries.size {
     every i in 0..j { start_of(entries[i]) < start_of(entries[j]) }
+  }
+}
+
+// The position of the first line that names a specimen.
+pub spec fn first_use_of(specimen: Specimen) -> Int {
+  if specimen.entries.size == 0 { 0 } else { start_of(specimen.entries[0]) }
+}
+
+pub spec fn are_in_file_order(specimens: [Specimen]) -> Bool {
+  every j in 0..specimens.size {
+    every i in 0..j { first_use_of(specimens[i]) < first_use_of(specimens[j]) }
   }
 }

@@ -43,6 +43,7 @@ pub fn parse(bytes: [u8]) -> File {
   claim result.byte_order_mark == layout.byte_order_mark(bytes)
   claim layout.is_preamble_of(lines, result.preamble)
   claim has_distinct_names(result.specimens)
+  claim layout.are_in_file_order(result.specimens)
 
   // Each `specimen` line starts an entry of the specimen that it names.
   claim every at, line in lines {
@@ -128,6 +129,7 @@ fn group_by_name(take entries: List<Entry>) -> List<Specimen> {
   }
 
   claim has_distinct_names(result)
+  claim if layout.are_in_order(old entries) { layout.are_in_file_order(result) }
   claim every specimen in result {
     specimen.entries.size > 0
       and specimen.entries == (old entries).filter(entry => entry.name == specimen.name)
@@ -144,6 +146,14 @@ fn group_by_name(take entries: List<Entry>) -> List<Specimen> {
     invariant every specimen in specimens {
       specimen.entries.size > 0
         and specimen.entries == (old entries)[..at].filter(earlier => earlier.name == specimen.name)
+    }
+
+    invariant if layout.are_in_order(old entries) {
+      layout.are_in_file_order(specimens) and every specimen in specimens {
+        every later in (old entries)[at..] {
+          layout.first_use_of(specimen) < layout.start_of(later)
+        }
+      }
     }
 
     if places.get(entry.name) is some(place) {
