@@ -20,6 +20,7 @@
 ## Other rules that a user would notice
 - A line or plane fit of just one step is accepted. Whether a fit is good science isn't judged.
 - A specimen may have no fits, or more than 128 steps, though a mask reaches only the first 128.
+- A fit's mask counts all of its specimen's steps, even those that are listed below the fit.
 - Keywords are in lower case. Names are compared byte for byte, without the spaces around them.
 - Lines may end in LF, CR LF or CR, and any encoding that extends ASCII is kept. The report is UTF-8,
   and shows other bytes and control characters as U+FFFD.

@@ -42,22 +42,39 @@ the last step, or if one of its lines can't be understood. The report gives ever
 
 ## What's proved, and what's tested
 
-Proved, for every mask and number of steps:
-- Hex digits are read as exactly their value, and are refused only if they aren't a 128-bit number.
-- An accepted fit's ranges, as positions in the step list, cover exactly the mask's set bits.
-- A line fit is accepted exactly when its set bits are one consecutive run within the specimen's
-  steps. A plane fit is accepted exactly when it has a set bit, and none beyond the last step.
-- The steps found missing from a line fit are exactly those of the specimen's that lie in its gaps.
+Proved, for every file, of a run that finishes:
+- **Reading.** Each line is read as the table above says, and belongs to the `specimen` line above
+  it. A mask is the value of all of its digits, and is refused exactly when it isn't a hex number of
+  at most 128 bits, so it's never trimmed.
+- **Fits.** A line fit is accepted exactly when its set bits are one consecutive run within its own
+  specimen's steps. A plane fit is accepted exactly when it has a set bit, and none beyond them.
+- **Specimens.** One is converted exactly when all of its fits are accepted, its other lines are
+  sound, and it has a name that the file uses once. Each name on a `specimen` line is either
+  converted or rejected, just once.
+- **The converted file** has the opening comments and then each converted specimen, in order.
+  Nothing in a specimen changes but what follows a fit's colon.
+- **The round trip.** In a converted specimen, no two steps have the same label, and reading a fit's
+  ranges by those labels gives back just the steps of its mask.
+- **The report** gets one section for each rejected specimen, which names it and lists each of its
+  faulty lines and no others. For a line fit with gaps, it names exactly the missing steps.
+- **The folder.** Each file that isn't hidden is either reported as skipped, or is read, added to the
+  report and, if any of its specimens converted, handed over to be saved. The exit code is 1 if the
+  report has anything that was left out, and otherwise 0.
 
-Proved, for every file: each specimen that was read is either converted or rejected, just once, and
-a rejected one has a reason.
+The proofs take the meaning of a legacy file from [src/layout.stet](src/layout.stet), of a sound
+specimen from [src/rules.stet](src/rules.stet), and of written ranges from
+[src/read_back.stet](src/read_back.stet). They can't show that a lab's files follow that layout.
 
-Only tested:
-- Reading a file's lines into specimens, steps and fits, and writing step names, converted files and
-  the report. Generated files are converted, read back into masks and compared with a model.
-- The new folder appears whole or not at all, despite a kill, a power cut, a failing disk or a second
-  run at the same time.
-- Size: 21,000 specimens in 80 MB take about a second. It needs about five times as much memory as
-  its largest file.
+Where the proofs stop, these are only tested. Generated folders, with odd names, repeats, line
+endings and encodings, go through the whole command and are compared with a model.
+- Which reason the report gives for a fault other than a gap, the rest of its wording, its summary
+  line, and how it shows a name that isn't printable ASCII.
+- That the right path is read, that only folders and special files are skipped unread, that one
+  report gathers all of the files, and that the bytes handed over reach the disk.
+- The legacy files are unchanged. The new folder appears whole or not at all, despite a kill, a power
+  cut, a failing disk or a second run at the same time.
+- That a run finishes without a crash, even on damaged input. 21,000 specimens in 80 MB take about a
+  second, and it needs about five times as much memory as its largest file.
 
-Checked at run time: it writes only to the new folder, which has to be outside the legacy one.
+Checked at run time: it writes only to the new folder, which has to be outside the legacy one. That
+nothing is written before that check has passed is proved.
