@@ -79,11 +79,9 @@ fn stray_section(file_name: Str, problems: [Problem]) -> Text {
 }
 
 fn specimen_section(file_name: Str, specimen: Rejected) -> Text {
+  spec named = if specimen.name.size > 0 { shown(specimen.name) } else { "(no name)" }
   claim result.size > 0
-  claim if specimen.name.size > 0 {
-    result
-      == "\n{shown(file_name)}: specimen {shown(specimen.name)}\n{problem_lines(specimen.problems)}"
-  }
+  claim result == "\n{shown(file_name)}: specimen {named}\n{problem_lines(specimen.problems)}"
 
   label = if specimen.name.is_empty() { "(no name)" } else { shown(specimen.name) }
   "\n{shown(file_name)}: specimen {label}\n{problem_lines(specimen.problems)}"
