@@ -63,3 +63,24 @@ test "names can't add lines or escapes to the report" {
     .text()
     .contains("\nx\u{fffd}y: specimen A\u{fffd}\u{fffd}\n")
 }
+
+const gapped = "step NRM\nstep 20 mT\nstep 60 mT\nline L: mask 5\n"
+
+test "specimens whose names are in Latin-1 can be told apart" {
+  (a, o) = (concat(["specimen ", [0xc4], "1\n"]), concat(["specimen ", [0xd6], "1\n"]))
+  expect report_on(concat([a, gapped])).text() != report_on(concat([o, gapped])).text()
+}
+
+test "a rejected specimen isn't reported under the name of a converted one" {
+  report = report_on("specimen SV 4\nspecimen SV\t4\n{gapped}")
+  expect report.summary() == "1 specimen converted, 1 rejected"
+  expect not report.text().contains("specimen SV 4\n")
+}
+
+test "a line that's refused for something invisible doesn't look sound in the report" {
+  // Joining two files leaves a byte-order mark in the middle.
+  (hidden, line) = each(("\u{feff}", "\u{feff}specimen B"), ("\u{a0}", "specimen\u{a0}B"))
+  report = report_on("specimen A\n{line}\n")
+  expect report.has_problems()
+  expect not report.text().contains(hidden)
+}
