@@ -127,3 +127,9 @@ fn shown(bytes: [u8]) -> Text {
 
   printf.replace_control_chars(bytes.utf8_lossy().replace("\t", " "))
 }
+
+// No specimen, step or file can be taken for another, whatever bytes are in its name.
+pub proof fn different_names_are_shown_differently(a: [u8], b: [u8]) {
+  require a != b
+  claim shown(a) != shown(b)
+}

@@ -1,3 +1,4 @@
+import unicode
 import ./legacy
 
 fn report_on(text: [u8], name: Str = "site") -> Report {
@@ -83,4 +84,14 @@ test "a line that's refused for something invisible doesn't look sound in the re
   report = report_on("specimen A\n{line}\n")
   expect report.has_problems()
   expect not report.text().contains(hidden)
+}
+
+test "every character but the space is shown as something that can be seen" {
+  for code in 0..=0x10ffff {
+    char = Char.of(u32(code)) else continue
+    for seen in shown("{char}").chars {
+      expect char == ' '
+        or not (seen.is_space() or seen.is_unsafe_to_print() or unicode.is_default_ignorable(seen))
+    }
+  }
 }
