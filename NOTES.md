@@ -22,8 +22,9 @@
 - A specimen may have no fits, or more than 128 steps, though a mask reaches only the first 128.
 - A fit's mask counts all of its specimen's steps, even those that are listed below the fit.
 - Keywords are in lower case. Names are compared byte for byte, without the spaces around them.
-- Lines may end in LF, CR LF or CR, and any encoding that extends ASCII is kept. The report is UTF-8,
-  and shows other bytes and control characters as U+FFFD.
+- Lines may end in LF, CR LF or CR, and any encoding that extends ASCII is kept.
+- The report is UTF-8. Bytes that aren't, invisible characters and the brackets `‹` and `›` are shown
+  as a hex code for each byte, as in `100 ‹b0›C`. In a quoted line, a tab is shown as a space.
 - A comment belongs to the specimen above it, and is left out with it. Comments before the first
   specimen are copied, and any other line there is reported and left out.
 - A file whose specimens are all rejected gets no converted file.

@@ -56,7 +56,8 @@ Proved, for every file, of a run that finishes:
 - **The round trip.** In a converted specimen, no two steps have the same label, and reading a fit's
   ranges by those labels gives back just the steps of its mask.
 - **The report** gets one section for each rejected specimen, which names it and lists each of its
-  faulty lines and no others. For a line fit with gaps, it names exactly the missing steps.
+  faulty lines and no others. For a line fit with gaps, it names exactly the missing steps. Specimens
+  or steps with different names are never written the same way, whatever their encoding.
 - **The folder.** Each file that isn't hidden is either reported as skipped, or is read, added to the
   report and, if any of its specimens converted, handed over to be saved. The exit code is 1 if the
   report has anything that was left out, and otherwise 0.
@@ -68,7 +69,7 @@ specimen from [src/rules.stet](src/rules.stet), and of written ranges from
 Where the proofs stop, these are only tested. Generated folders, with odd names, repeats, line
 endings and encodings, go through the whole command and are compared with a model.
 - Which reason the report gives for a fault other than a gap, the rest of its wording, its summary
-  line, and how it shows a name that isn't printable ASCII.
+  line, file names that aren't ASCII, and which characters it shows as codes such as `‹b0›`.
 - That the right path is read, that only folders and special files are skipped unread, that one
   report gathers all of the files, and that the bytes handed over reach the disk.
 - The legacy files are unchanged. The new folder appears whole or not at all, despite a kill, a power

@@ -191,7 +191,7 @@ pub fn DrawnFile.model(self, file_name: Str) -> ModelFile {
   ModelFile {
     legacy: @encoding.bytes(legacy),
     converted: if converted_count > 0 { @encoding.bytes(converted) } else { none },
-    sections: if @encoding is :latin1 { sections.replace("°", "\u{fffd}") } else { sections },
+    sections: if @encoding is :latin1 { sections.replace("°", "‹b0›") } else { sections },
     converted_count,
     rejected_count: faults.size - converted_count,
   }

@@ -1,7 +1,8 @@
 // The report of all that wasn't converted. It never names a specimen that was.
-import printf
+import system
 import ./convert { Conversion, Problem, Rejected }
 import ./legacy { Fit }
+import ./visible { shown }
 
 pub type Report {
   sections: Text = "",
@@ -52,7 +53,7 @@ pub fn Report.add_skipped_file(edit self, name: Str, why: Str) {
   claim (old @sections).bytes.is_prefix_of(@sections.bytes)
 
   @skipped_files += 1
-  @sections.add("\n{shown(name)}: skipped, because {why}\n")
+  @sections.add("\n{shown_file(name)}: skipped, because {why}\n")
 }
 
 pub fn Report.has_problems(self) -> Bool { not @sections.is_empty() }
@@ -75,16 +76,16 @@ fn stray_section(file_name: Str, problems: [Problem]) -> Text {
   claim result.ends_with(problem_lines(problems))
 
   if problems.is_empty() { return "" }
-  "\n{shown(file_name)}: before the first specimen\n{problem_lines(problems)}"
+  "\n{shown_file(file_name)}: before the first specimen\n{problem_lines(problems)}"
 }
 
 fn specimen_section(file_name: Str, specimen: Rejected) -> Text {
   spec named = if specimen.name.size > 0 { shown(specimen.name) } else { "(no name)" }
   claim result.size > 0
-  claim result == "\n{shown(file_name)}: specimen {named}\n{problem_lines(specimen.problems)}"
+  claim result == "\n{shown_file(file_name)}: specimen {named}\n{problem_lines(specimen.problems)}"
 
   label = if specimen.name.is_empty() { "(no name)" } else { shown(specimen.name) }
-  "\n{shown(file_name)}: specimen {label}\n{problem_lines(specimen.problems)}"
+  "\n{shown_file(file_name)}: specimen {label}\n{problem_lines(specimen.problems)}"
 }
 
 fn problem_lines(problems: [Problem]) -> Text {
@@ -103,7 +104,8 @@ fn problem_line(problem: Problem) -> Text {
 }
 
 fn describe(problem: Problem) -> Text {
-  quoted = "\"{shown(problem.line.bytes.trim())}\""
+  // Tabs often separate a line's columns, and would be hard to read as codes.
+  quoted = "\"{shown(problem.line.bytes.trim().replace("\t", " "))}\""
   match problem.reason {
     :unknown_line => "{quoted} isn't a specimen, a step, a named fit or a comment"
     :before_first_specimen => "{quoted} belongs to no specimen"
@@ -120,16 +122,17 @@ fn describe(problem: Problem) -> Text {
 
 fn title(fit: Fit) -> Text { "{fit.kind.name} fit \"{shown(fit.name)}\"" }
 
-// Makes a file's bytes safe to read in a terminal, and keeps them on one line.
-fn shown(bytes: [u8]) -> Text {
-  claim every byte in result.bytes { byte >= ' ' }
-  claim if every byte in bytes { ' ' <= byte <= '~' } { result == bytes }
+// A name from a listing has stand-ins for bytes that aren't UTF-8. This shows the bytes themselves.
+fn shown_file(name: Str) -> Text {
+  claim if every byte in name.bytes { ' ' <= byte <= '~' } { result == name }
 
-  printf.replace_control_chars(bytes.utf8_lossy().replace("\t", " "))
+  proof ascii_has_no_stand_ins(name)
+  shown(system.raw_name_bytes(name))
 }
 
-// No specimen, step or file can be taken for another, whatever bytes are in its name.
-pub proof fn different_names_are_shown_differently(a: [u8], b: [u8]) {
-  require a != b
-  claim shown(a) != shown(b)
+proof fn ascii_has_no_stand_ins(name: Str) {
+  decreases name.size
+  claim if name.is_ascii() { system.raw_name_bytes(name) == name.bytes }
+
+  if name.size > 0 and name.is_ascii() { ascii_has_no_stand_ins(name[1..]) }
 }

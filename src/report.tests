@@ -1,4 +1,3 @@
-import unicode
 import ./legacy
 
 fn report_on(text: [u8], name: Str = "site") -> Report {
@@ -62,7 +61,7 @@ test "a file with no specimens is reported as a whole" {
 test "names can't add lines or escapes to the report" {
   expect report_on(concat(["specimen A\u{1b}", [0xb0], "\n?"]), name: "x\ny")
     .text()
-    .contains("\nx\u{fffd}y: specimen A\u{fffd}\u{fffd}\n")
+    .contains("\nx‹0a›y: specimen A‹1b›‹b0›\n")
 }
 
 const gapped = "step NRM\nstep 20 mT\nstep 60 mT\nline L: mask 5\n"
@@ -86,12 +85,12 @@ test "a line that's refused for something invisible doesn't look sound in the re
   expect not report.text().contains(hidden)
 }
 
-test "every character but the space is shown as something that can be seen" {
-  for code in 0..=0x10ffff {
-    char = Char.of(u32(code)) else continue
-    for seen in shown("{char}").chars {
-      expect char == ' '
-        or not (seen.is_space() or seen.is_unsafe_to_print() or unicode.is_default_ignorable(seen))
-    }
-  }
+test "a quoted line's tabs are shown as spaces" {
+  expect report_on("specimen A\nNRM\t351.2\n").text().contains("line 2: \"NRM 351.2\" isn't")
+}
+
+test "a file's name is shown by its bytes on the disk" {
+  name = system.decode_file_name(concat(["site ", [0xc4]]))
+  text = each("", "?\nspecimen A\n", "specimen A\n?\n")
+  expect report_on(text, name).text().contains("\nsite ‹c4›: ")
 }
