@@ -20,7 +20,12 @@ Build it with `stet build`, which writes tmp/main. Then name the legacy folder a
       line 14: line fit "ChRM" isn't consecutive, and is missing 20 mT
 
 It exits with 0 if everything was converted, 1 if the report lists something, and 2 if the run
-couldn't be finished.
+couldn't be finished. If only its last message can't be printed, the folder is whole and the code is
+101, or 141 for a closed pipe.
+
+It needs about six times as much memory as its largest file, or more if the lines are short: 13 times
+for steps with no measurements, and 27 for a table of numbers. Every file is read whole, so keep
+very large ones that aren't legacy files out of the folder.
 
 ## The files
 
@@ -75,7 +80,8 @@ endings and encodings, go through the whole command and are compared with a mode
 - The legacy files are unchanged. The new folder appears whole or not at all, despite a kill, a power
   cut, a failing disk or a second run at the same time.
 - That a run finishes without a crash, even on damaged input. 21,000 specimens in 80 MB take about a
-  second, and it needs about five times as much memory as its largest file.
+  second.
 
-Checked at run time: it writes only to the new folder, which has to be outside the legacy one. That
-nothing is written before that check has passed is proved.
+Checked at run time: the new folder has to be outside the legacy one. That nothing is written before
+that check has passed is proved. The run writes only to the new folder, and to `.partial-tree-of-OUT`
+beside it, where it's put together. A run that's killed leaves that behind, and the next removes it.
