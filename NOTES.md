@@ -8,6 +8,20 @@
    is left out of the converted file, and the report lists each of its bad fits.
 4. **Is a name in two files one specimen?** Taken to be two, as labs reuse names such as `1a` from
    site to site. Within one file, a repeated name is one specimen, and is reported.
+5. **Does a comment describe the specimen above it or below it?** Taken to be the one above. So if
+   `# lightning strike, discard` heads a specimen that's rejected, it stays in the converted file,
+   where it now heads the next specimen, with no warning. It could go with the one below instead.
+6. **Is a mask always 32 digits?** Any length is accepted, so a file that's cut off inside its last
+   mask, `1f` becoming `1`, converts to the wrong range with no warning. Requiring 32 would catch it.
+7. **Can a file whose name begins with a dot hold specimens?** Taken to be no, for the sake of files
+   like `.DS_Store`. If one does, they're in neither the output nor the report, and the exit code
+   can be 0. Such files could be listed as skipped instead.
+8. **Should a DOS end-of-file byte, or the byte-order mark between joined files, be allowed?** Each
+   is a line that can't be understood, so the specimen above it is rejected. A `specimen` line that's
+   spoiled like that, or misspelled, starts no specimen: the report quotes it under the one above,
+   along with any faults that follow, and doesn't count it.
+9. **Can a step's name have a colon in it?** Taken to be no, so `step AF:10` and `step AF:20` are both
+   named `AF`, and a range over them reads `AF #1 through AF #2`.
 
 ## Rules that must always hold
 1. A converted fit uses just the steps that I chose: its ranges give back the same mask.
@@ -20,6 +34,7 @@
 ## Other rules that a user would notice
 - A line or plane fit of just one step is accepted. Whether a fit is good science isn't judged.
 - A specimen may have no fits, or more than 128 steps, though a mask reaches only the first 128.
+- All of a file's specimens that have no name are reported together, and are counted as one.
 - A fit's mask counts all of its specimen's steps, even those that are listed below the fit.
 - Keywords are in lower case. Names are compared byte for byte, without the spaces around them.
 - Lines may end in LF, CR LF or CR, and any encoding that extends ASCII is kept.
@@ -32,4 +47,5 @@
 - Subfolders, pipes and files with no specimen are skipped, and the report lists them.
 - A file that can't be read, such as a link out of the folder, stops the run, and nothing is written.
 - The output folder has to be new or empty, in a folder that exists, and can't be named as `.`.
+  An empty one is replaced, so it can lose permissions that were set for sharing it with a group.
 - A converted file has no masks, so if it's converted again, its fits are reported and not misread.
