@@ -65,3 +65,24 @@ test "a converted file isn't converted again" {
   once = contents("specimen A\nstep 1\nstep 2\nline L: mask 1\n") else panic("it converts")
   expect contents(once) is none
 }
+
+test "a file's heading is kept, though the specimen below it is rejected" {
+  heading = "{each("", "\u{feff}")}{each("", "\n \n")}# site\n# 1987\n"
+  expect contents("{heading}specimen A\n?\nspecimen B\n") == concat(["{heading}specimen B\n"])
+}
+
+test "comments below anything but blank lines are no heading" {
+  (above, kept) = each(("# site\n\n", "# site\n\n"), ("?\n", ""), ("# site\n?\n", "# site\n"))
+  expect contents("{above}# on A\nspecimen A\n?\nspecimen B\n") == concat(["{kept}specimen B\n"])
+}
+
+test "a comment that isn't directly above a specimen goes with the one above it" {
+  expect contents("specimen A\n# on A\n\nspecimen B\n?\n# on B\n\nspecimen C\n# on C")
+    == concat(["specimen A\n# on A\n\nspecimen C\n# on C"])
+}
+
+test "a repeated name is reported by its specimen lines, and takes its notes with it" {
+  text = "specimen B\n# one\nspecimen A\n# two\nspecimen A\nspecimen C\n"
+  expect problems(text) is [(5, :repeated_specimen(3))]
+  expect contents(text) == concat(["specimen B\nspecimen C\n"])
+}

@@ -14,6 +14,13 @@ fn with_tool(scene: fn()) {
   scenarios.run(main, autostart: false, files: [("in/one", good)], scene)
 }
 
+fn left_out(summary: Str) -> CommandResult {
+  CommandResult {
+    exit_code: 1,
+    stdout: "{summary}. See report.txt in out for what was left out.\n",
+  }
+}
+
 fn refusal(message: Str) -> CommandResult {
   CommandResult { exit_code: 2, stderr: "demag-ranges: {message}\n" }
 }
@@ -34,11 +41,7 @@ test "what can't be converted is reported, and the rest is converted" with scena
     write_file("in/two", gapped)
     write_file("in/zone/three", good)
     summary = "2 specimens converted, 2 rejected, 1 file skipped"
-    expect run_command("in out") == CommandResult {
-      exit_code: 1,
-      stdout: "{summary}. See report.txt in out for what was left out.\n",
-    }
-
+    expect run_command("in out") == left_out(summary)
     expect read_file("out/converted/report.txt") == good_converted
     expect read_file("out/converted/two") is none
     expect read_file("out/report.txt") == """
@@ -101,6 +104,21 @@ test "a mask of 129 bits is reported, though its low bits would do" with scenari
         line 5: line fit "L" has no hex mask of at most 128 bits, in "{fit}"
 
       """
+  })
+}
+
+test "a note stays with the specimen below it" with scenarios {
+  (a, c) = ("# A is weathered\nspecimen A\n{steps}", "# lightning, discard\nspecimen C\n{steps}")
+  b = "# B is from the baked contact\nspecimen B\n{steps}"
+  d = "# D was cut twice\n# and remeasured\nspecimen D\n{steps}"
+  with_tool(() => {
+    write_file(
+      "in/one",
+      "# Site 1\n\n{a}line L: mask 5\n\n{b}line L: mask 7\n\n{c}line L: mask 5\n\n{d}line L: mask 6\n",
+    )
+    expect run_command("in out") == left_out("2 specimens converted, 2 rejected")
+    expect read_file("out/converted/one")
+      == "# Site 1\n\n{b}line L: steps NRM through 60 mT\n\n{d}line L: steps 20 mT through 60 mT\n"
   })
 }
 
