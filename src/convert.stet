@@ -41,6 +41,14 @@ pub fn from_bytes(bytes: [u8]) -> Conversion {
   // Two specimens with one name are never merged into a converted one.
   claim every specimen in result.converted { not layout.repeats_specimen(lines, specimen.name) }
 
+  // A converted specimen begins with its own notes, and they're still directly above it.
+  claim every specimen in result.converted {
+    any at, line in lines {
+      layout.specimen_name(line) == specimen.name
+        and specimen.bytes.starts_with(layout.noted_specimen_line(lines, at))
+    }
+  }
+
   parsed = legacy.parse(bytes)
 
   // Each specimen comes from a `specimen` line, and each name on such a line has one specimen.

@@ -10,9 +10,11 @@ const step_names: List<Text> = [
 
 const line_endings: List<Text> = ["\n", "\r\n", "\r"]
 
-type Extra = comment | unknown_line | unusable_step | wide_mask
+type Extra = unknown_line | unusable_step | wide_mask
 type Encoding = utf8 | utf8_with_mark | latin1
 type Steps = List<u8> where it.size <= 8
+type Filler = comment | blank
+type Fillers = List<Filler> where it.size <= 4
 
 // Unless it's `unchecked`, a mask is cut down to the specimen's steps, so that many convert.
 data DrawnFit { is_line: Bool, bits: u8, is_unchecked: Bool, spelling: u8 }
@@ -24,20 +26,28 @@ data Block {
   fits: List<DrawnFit>,
   has_fits_first: Bool,
   extra: Extra?,
+  closing: Fillers,
   is_padded: Bool,
   ending: u8,
 }
 
 pub data DrawnFile {
   encoding: Encoding,
-  has_heading: Bool,
+  opening: Fillers,
   has_stray_line: Bool,
+  below_stray_line: Fillers,
   blocks: List<Block>,
   has_last_ending: Bool,
 }
 
 // One line as it's written, what it becomes, and what the report has to say of it.
-data Row { legacy: Text, converted: Text, faults: List<Text> }
+data Row {
+  legacy: Text,
+  converted: Text,
+  faults: List<Text>,
+  filler: Filler? = none,
+  owner: Text? = none,  // the name of the specimen that it belongs to
+}
 
 pub data ModelFile {
   legacy: List<u8>,
@@ -51,6 +61,18 @@ fn pick(choices: [Text], number: u8) -> Text { choices[Int(number) % choices.siz
 
 fn copied(text: Str, faults: List<Text> = []) -> Row {
   Row { legacy: text, converted: text, faults }
+}
+
+// `place` tells these comments from the file's others.
+fn filler_rows(fillers: [Filler], place: Str) -> List<Row> {
+  List.filled_by(fillers.size, at => Row {
+    ..copied(if fillers[at] is :comment { "# specimen 1a: {place} {at}: mask 1" } else { "" }),
+    filler: fillers[at],
+  })
+}
+
+fn Row.padded(self, pad: Str, ending: Str) -> Row {
+  Row { ..self, legacy: "{pad}{@legacy}{pad}{ending}", converted: "{pad}{@converted}{pad}{ending}" }
 }
 
 fn Block.labels(self) -> List<Text> {
@@ -100,7 +122,6 @@ fn DrawnFit.row(self, labels: [Text]) -> Row {
 
 fn Extra.row(self) -> Row {
   match self {
-    :comment => copied("# specimen 1a: mask 1")
     :unknown_line => {
       text = "Specimen 9"
       copied(text, ["\"{text}\" isn't a specimen, a step, a named fit or a comment"])
@@ -133,14 +154,10 @@ fn Block.rows(self, first_use: Int?) -> List<Row> {
   var rows: List<Row> = [copied("specimen {name}", faults)]
   rows += if @has_fits_first { fits + steps } else { steps + fits }
   if @extra is some(extra) { rows.push(extra.row()) }
+  rows += filler_rows(@closing, "below {name}")
 
   pad = if @is_padded { " \t" } else { "" }
-  ending = pick(line_endings, @ending)
-  rows.map(row => Row {
-    legacy: "{pad}{row.legacy}{pad}{ending}",
-    converted: "{pad}{row.converted}{pad}{ending}",
-    faults: row.faults,
-  })
+  rows.map(row => Row { ..row.padded(pad, pick(line_endings, @ending)), owner: name })
 }
 
 fn Encoding.bytes(self, text: Str) -> List<u8> {
@@ -151,31 +168,59 @@ fn Encoding.bytes(self, text: Str) -> List<u8> {
   }
 }
 
-pub fn DrawnFile.model(self, file_name: Str) -> ModelFile {
-  heading = if @has_heading { "# Site 4\r\n\r\n" } else { "" }
-  var legacy = heading + if @has_stray_line { "step NRM\n" } else { "" }
-  var line_count = legacy.count("\n"), converted = copy heading, sections = ""
-  if @blocks.is_empty() {
-    sections.add("\n{file_name}: skipped, because it has no specimen line\n")
-  } else if @has_stray_line {
-    sections.add("\n{file_name}: before the first specimen\n")
-    sections.add("  line {line_count}: \"step NRM\" belongs to no specimen\n")
+fn DrawnFile.rows(self) -> List<Row> {
+  var top = filler_rows(@opening, "opening")
+  if @has_stray_line {
+    top.push(copied("step NRM", ["\"step NRM\" belongs to no specimen"]))
   }
 
-  var first_uses = Map<Text, Int>(), faults = Map<Text, Text>(), rewritten = Map<Text, Text>()
-  for index, block in @blocks {
+  top += filler_rows(@below_stray_line, "further down")
+
+  var rows = top.map(row => row.padded("", "\r\n")), first_uses = Map<Text, Int>()
+  for block in @blocks {
     name = pick(specimen_names, block.name)
-    rows = block.rows(first_uses.get(name))
-    _ = first_uses.get_or_insert(name, line_count + 1)
-    for at, row in rows {
-      line_count += 1
-      is_bare = index == @blocks.size - 1 and at == rows.size - 1 and not @has_last_ending
-      ending = if is_bare { pick(line_endings, block.ending) } else { "" }
-      legacy.add(row.legacy.trim_suffix(ending))
-      rewritten.get_or_insert(name, "").add(row.converted.trim_suffix(ending))
-      edit listed = faults.get_or_insert(name, "")
-      for fault in row.faults { listed.add("  line {line_count}: {fault}\n") }
+
+    // The comments directly above a specimen are its own, unless they're the file's heading.
+    var first = rows.size
+    while first > 0 and rows[first - 1].filler is some(:comment) { first -= 1 }
+    if rows[..first].any(row => row.filler is not some(:blank)) {
+      for at in first..rows.size { rows[at].owner = name }
     }
+
+    added = block.rows(first_uses.get(name))
+    _ = first_uses.get_or_insert(name, rows.size + 1)
+    rows += added
+  }
+
+  if not @has_last_ending and @blocks.last() is some(block) {
+    edit last = rows[rows.size - 1]
+    last.legacy = last.legacy.trim_suffix(pick(line_endings, block.ending))
+    last.converted = last.converted.trim_suffix(pick(line_endings, block.ending))
+  }
+
+  rows
+}
+
+pub fn DrawnFile.model(self, file_name: Str) -> ModelFile {
+  var legacy = "", converted = "", strays = "", sections = ""
+  var faults = Map<Text, Text>(), rewritten = Map<Text, Text>()
+  for at, row in @rows() {
+    legacy.add(row.legacy)
+    listed = row.faults.map(fault => "  line {at + 1}: {fault}\n").join("")
+    if row.owner is some(name) {
+      rewritten.get_or_insert(name, "").add(row.converted)
+      faults.get_or_insert(name, "").add(listed)
+    } else if listed.is_empty() {
+      converted.add(row.converted)
+    } else {
+      strays.add(listed)
+    }
+  }
+
+  if @blocks.is_empty() {
+    sections.add("\n{file_name}: skipped, because it has no specimen line\n")
+  } else if not strays.is_empty() {
+    sections.add("\n{file_name}: before the first specimen\n{strays}")
   }
 
   for name, listed in faults {

@@ -93,6 +93,29 @@ pub spec fn repeats_specimen(lines: [List<u8>], name: [u8]) -> Bool {
   }
 }
 
+pub spec fn is_blank(line: [u8]) -> Bool { line.trim().size == 0 }
+pub spec fn is_comment(line: [u8]) -> Bool { line.trim().starts_with("#") }
+
+// Where the notes of the `specimen` line at `at` begin. They're the unbroken run of comments
+// directly above it, unless only blank lines are above that, which makes it the file's heading.
+pub spec fn notes_start(lines: [List<u8>], at: Int) -> Int {
+  if not 0 <= at <= lines.size { return at }
+  first = (lines[..at].find_last_where(line => not is_comment(line)) else -1) + 1
+  if every line in lines[..first] { is_blank(line) } { at } else { first }
+}
+
+pub spec fn is_note(lines: [List<u8>], at: Int) -> Bool {
+  any below, line in lines {
+    specimen_name(line) is not none and notes_start(lines, below) <= at < below
+  }
+}
+
+// The `specimen` line at `at` with its notes, as they were written.
+pub spec fn noted_specimen_line(lines: [List<u8>], at: Int) -> List<u8> {
+  if not 0 <= at < lines.size { return [] }
+  lines[notes_start(lines, at)..at].flat_map(line => line) + lines[at]
+}
+
 pub spec fn is_line_of(lines: [List<u8>], line: Line) -> Bool {
   1 <= line.number <= lines.size
     and line.bytes == lines[line.number - 1]

@@ -63,6 +63,14 @@ pub fn parse(bytes: [u8]) -> File {
       }
   }
 
+  // No note is left with the heading, or with the specimen above it.
+  claim every line in result.preamble { not layout.is_note(lines, line.number - 1) }
+  claim every specimen in result.specimens {
+    every entry in specimen.entries {
+      every line in entry.lines { not layout.is_note(lines, line.number - 1) }
+    }
+  }
+
   mark_size = if bytes.starts_with(utf8_mark) { utf8_mark.size } else { 0 }
   (preamble, entries) = read_entries(split_lines(bytes[mark_size..]))
   spec found = entries
