@@ -8,9 +8,6 @@
    is left out of the converted file, and the report lists each of its bad fits.
 4. **Is a name in two files one specimen?** Taken to be two, as labs reuse names such as `1a` from
    site to site. Within one file, a repeated name is one specimen, and is reported.
-5. **Does a comment describe the specimen above it or below it?** Taken to be the one above. So if
-   `# lightning strike, discard` heads a specimen that's rejected, it stays in the converted file,
-   where it now heads the next specimen, with no warning. It could go with the one below instead.
 6. **Is a mask always 32 digits?** Any length is accepted, so a file that's cut off inside its last
    mask, `1f` becoming `1`, converts to the wrong range with no warning. Requiring 32 would catch it.
 7. **Can a file whose name begins with a dot hold specimens?** Taken to be no, for the sake of files
@@ -30,6 +27,8 @@
 3. A mask with bits beyond my specimen's last step is rejected, never trimmed.
 4. Every specimen appears once, either in the converted file or in the report.
 5. My legacy files are never changed, and I never get half of a conversion.
+6. A comment directly above a specimen, other than the heading, is in the converted file exactly when
+   that specimen is, and still directly above it.
 
 ## Other rules that a user would notice
 - A line or plane fit of just one step is accepted. Whether a fit is good science isn't judged.
@@ -40,8 +39,7 @@
 - Lines may end in LF, CR LF or CR, and any encoding that extends ASCII is kept.
 - The report is UTF-8. Bytes that aren't, invisible characters and the brackets `‹` and `›` are shown
   as a hex code for each byte, as in `100 ‹b0›C`. In a quoted line, a tab is shown as a space.
-- A comment belongs to the specimen above it, and is left out with it. Comments before the first
-  specimen are copied, and any other line there is reported and left out.
+- Before the first specimen, a line that isn't blank or a comment is reported and left out.
 - A file whose specimens are all rejected gets no converted file.
 - Files whose names begin with a dot are ignored, and a folder with nothing else in it is refused.
 - Subfolders, pipes and files with no specimen are skipped, and the report lists them.

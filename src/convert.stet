@@ -21,7 +21,7 @@ pub data Converted { name: [u8], bytes: List<u8> }
 pub data Rejected { name: [u8], problems: List<Problem> }
 
 pub data Conversion {
-  heading: List<u8>,           // the comments before the first specimen
+  heading: List<u8>,           // the comments and blank lines of the preamble
   stray_lines: List<Problem>,  // anything else that's there
   converted: List<Converted>,
   rejected: List<Rejected>,
@@ -97,16 +97,16 @@ pub fn file(file: legacy.File) -> Conversion {
     specimen.name == unsound[at].name and rules.are_problems_of(specimen.problems, unsound[at])
   }
 
-  // Before the first specimen, each line is a comment that's kept, or else is a problem.
+  // The preamble's comments and blank lines are kept, and each of its other lines is a problem.
   claim result.heading
     == file.byte_order_mark
-      + file.preamble.filter(line => line.content is :comment).flat_map(line => line.bytes)
+      + file.preamble.filter(line => line.content is :blank | :comment).flat_map(line => line.bytes)
   claim result.stray_lines.map(problem => problem.line)
-    == file.preamble.filter(line => line.content is not :comment)
+    == file.preamble.filter(line => line.content is not :blank | :comment)
 
   var heading = copy file.byte_order_mark, stray_lines = List<Problem>()
   for line in file.preamble {
-    if line.content is :comment {
+    if line.content is :blank | :comment {
       heading.extend(line.bytes)
     } else {
       stray_lines.push(Problem { line, reason: :before_first_specimen })
@@ -173,12 +173,15 @@ fn rewrite_entry(entry: Entry, first_use: Int?, edit bytes: List<u8>) -> List<Pr
   claim rules.covers_entry(result, entry, is_repeat)
   claim every problem in result { rules.is_fault_of(problem, entry, is_repeat) }
 
+  for note in entry.notes { bytes.extend(note.bytes) }
+
   labels = step_labels(entry)
   var problems = List<Problem>()
   for at, line in entry.lines {
     invariant if rules.is_sound_entry(entry, is_repeat) {
       bytes
         == old bytes
+          + entry.notes.flat_map(note => note.bytes)
           + entry.lines[..at].flat_map(done => rules.converted_line(done, rules.labels_in(entry)))
     }
 
@@ -189,7 +192,7 @@ fn rewrite_entry(entry: Entry, first_use: Int?, edit bytes: List<u8>) -> List<Pr
     }
 
     reasons: List<Reason> = match line.content {
-      :comment => []
+      :blank | :comment => []
       :unknown => [:unknown_line]
       :specimen(name) if name.is_empty() => [:unnamed_specimen]
       :specimen(_) => if first_use is some(number) { [:repeated_specimen(number)] } else { [] }

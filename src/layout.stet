@@ -62,7 +62,8 @@ pub spec fn spells_mask(details: [u8], mask: U128?) -> Bool {
 pub spec fn says(text: [u8], content: Content) -> Bool {
   keyword = first_word(text)
   (name, details) = after_first_word(text).cut(':')
-  if text.size == 0 or text[0] == '#' { return content is :comment }
+  if text.size == 0 { return content is :blank }
+  if text[0] == '#' { return content is :comment }
   if keyword == "specimen" {
     return content is :specimen(found) and found == after_first_word(text)
   }
@@ -127,9 +128,11 @@ pub spec fn is_stretch_of(lines: [List<u8>], start: Int, found: [Line]) -> Bool 
   every at, line in found { line.number == start + at + 1 and is_line_of(lines, line) }
 }
 
-// True at a `specimen` line, and at the end of the file.
+// True where a `specimen` line and its notes begin, and at the end of the file.
 pub spec fn is_boundary(lines: [List<u8>], at: Int) -> Bool {
-  at == lines.size or (0 <= at < lines.size and specimen_name(lines[at]) is not none)
+  at == lines.size or any below, line in lines {
+    specimen_name(line) is not none and notes_start(lines, below) == at
+  }
 }
 
 pub spec fn is_preamble_of(lines: [List<u8>], found: [Line]) -> Bool {
@@ -143,9 +146,12 @@ pub spec fn start_of(entry: Entry) -> Int {
   if entry.lines.size == 0 { 0 } else { entry.lines[0].number - 1 }
 }
 
-// True if an entry is a `specimen` line and lines that follow it, though there may be more.
+// True if an entry is a `specimen` line, its notes, and lines that follow it, though there may be
+// more.
 pub spec fn begins_entry_of(lines: [List<u8>], entry: Entry) -> Bool {
   entry.lines.size > 0
+    and entry.notes.size == start_of(entry) - notes_start(lines, start_of(entry))
+    and is_stretch_of(lines, start_of(entry) - entry.notes.size, entry.notes)
     and is_stretch_of(lines, start_of(entry), entry.lines)
     and (entry.lines[0].content is :specimen(name) and name == entry.name)
     and every at in 1..entry.lines.size { entry.lines[at].content is not :specimen(_) }

@@ -11,20 +11,23 @@ pub data Fit {
   mask: U128?,  // none if the line has no valid mask
 }
 
-pub type Content = comment | specimen(name: [u8]) | step(name: [u8]) | fit(Fit) | unknown
+pub type Content = blank | comment | specimen(name: [u8]) | step(name: [u8]) | fit(Fit) | unknown
 
 // `bytes` is the line as it was written, with its ending, so that it can be copied exactly.
 pub data Line { number: Int, bytes: [u8], content: Content }
 
-// A `specimen` line, and all that follows it up to the next one.
-pub data Entry { name: [u8], lines: List<Line> }
+pub data Entry {
+  name: [u8],
+  notes: List<Line>,  // the comments directly above its `specimen` line
+  lines: List<Line>,  // that line, and all that follows it up to the next entry
+}
 
 // A well-formed specimen has just one entry.
 pub data Specimen { name: [u8], entries: List<Entry> }
 
 pub data File {
   byte_order_mark: [u8],
-  preamble: List<Line>,       // the lines before the first specimen
+  preamble: List<Line>,       // the lines before the first specimen and its notes
   specimens: List<Specimen>,  // one for each name, in the order of the file
 }
 
@@ -89,7 +92,7 @@ pub fn parse(bytes: [u8]) -> File {
   File { byte_order_mark: bytes[..mark_size], preamble, specimens }
 }
 
-// Returns the lines before the first specimen, and the entries.
+// Returns the lines before the first entry, and the entries.
 fn read_entries(lines: [[u8]]) -> (List<Line>, List<Entry>) {
   claim layout.is_preamble_of(lines, result.0)
   claim every entry in result.1 { layout.is_entry_of(lines, entry) }
@@ -119,15 +122,24 @@ fn read_entries(lines: [[u8]]) -> (List<Line>, List<Entry>) {
     }
 
     line = Line { number: index + 1, bytes: written, content: parse_line(written.trim()) }
-    if line.content is :specimen(name) { entries.push(Entry { name, lines: [] }) }
-    if entries.is_empty() {
-      preamble.push(line)
+    edit above = if entries.is_empty() { preamble } else { entries[entries.size - 1].lines }
+    if line.content is :specimen(name) {
+      notes = above.split_off(notes_start(above))
+      entries.push(Entry { name, notes, lines: [line] })
     } else {
-      entries[entries.size - 1].lines.push(line)
+      above.push(line)
     }
   }
 
   (preamble, entries)
+}
+
+// `above` is the preamble or the entry that a `specimen` line follows. The comments at its end are
+// that specimen's notes, unless they're the file's heading.
+fn notes_start(above: [Line]) -> Int {
+  first = (above.find_last_where(line => line.content is not :comment) else -1) + 1
+  is_heading = above[..first].all(line => line.content is :blank)
+  if is_heading { above.size } else { first }
 }
 
 fn group_by_name(take entries: List<Entry>) -> List<Specimen> {
@@ -198,7 +210,8 @@ fn split_lines(bytes: [u8]) -> List<[u8]> {
 fn parse_line(line: [u8]) -> Content {
   claim layout.says(line, result)
 
-  if line.is_empty() or line.starts_with("#") { return :comment }
+  if line.is_empty() { return :blank }
+  if line.starts_with("#") { return :comment }
   (keyword, rest) = cut_word(line)
   if keyword == "specimen".bytes { return :specimen(rest) }
 

@@ -1,5 +1,6 @@
 test "each kind of line" {
-  expect parse_line(each("", "# specimen A")) is :comment
+  expect parse_line("") is :blank
+  expect parse_line("# specimen A") is :comment
   expect parse_line("specimen \t SV 01:a") == :specimen("SV 01:a")
   expect parse_line(each("step 10 mT", "step 10 mT : 351.2 54.1 12:30")) == :step("10 mT")
   expect parse_line(

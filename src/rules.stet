@@ -34,7 +34,7 @@ pub spec fn is_sound_fit(fit: Fit, step_count: Int) -> Bool {
 // `is_repeat` says that an earlier entry of the file has the same name as this one.
 pub spec fn is_sound_line(content: Content, entry: Entry, is_repeat: Bool) -> Bool {
   match content {
-    :comment => true
+    :blank | :comment => true
     :unknown => false
     :specimen(name) => name.size > 0 and not is_repeat
     :step(name) => step_names.is_plain_name(name)
@@ -63,7 +63,8 @@ pub spec fn converted_line(line: Line, labels: [List<u8>]) -> List<u8> {
 }
 
 pub spec fn converted_entry(entry: Entry) -> List<u8> {
-  entry.lines.flat_map(line => converted_line(line, labels_in(entry)))
+  entry.notes.flat_map(note => note.bytes)
+    + entry.lines.flat_map(line => converted_line(line, labels_in(entry)))
 }
 
 pub spec fn converted_specimen(specimen: Specimen) -> List<u8> {
