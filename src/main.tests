@@ -25,7 +25,7 @@ fn refusal(message: Str) -> CommandResult {
   CommandResult { exit_code: 2, stderr: "demag-ranges: {message}\n" }
 }
 
-test "a clean folder is converted, and hidden files are ignored" with scenarios {
+test "a clean folder is converted, and hidden files with no specimen are ignored" with scenarios {
   with_tool(() => {
     write_file("in/.DS_Store", "junk")
     expect run_command("in out") == CommandResult { stdout: "1 specimen converted, 0 rejected\n" }
@@ -122,6 +122,33 @@ test "a note stays with the specimen below it" with scenarios {
   })
 }
 
+test "a hidden file with specimens is converted, and keeps its name" with scenarios {
+  with_tool(() => {
+    write_file("in/.site2.txt", good + "specimen Z\n")
+    write_file("in/.DS_Store", "Bud1\n")
+    write_file("in/.git/config", good)
+    expect run_command("in out") == CommandResult { stdout: "3 specimens converted, 0 rejected\n" }
+    expect read_file("out/converted/.site2.txt") == good_converted + "specimen Z\n"
+    expect read_file("out/converted/one") == good_converted
+    expect read_file("out/converted/{each(".DS_Store", ".git/config")}") is none
+    expect read_file("out/report.txt") == "3 specimens converted, 0 rejected\n"
+  })
+}
+
+test "a hidden file's specimen is reported, even if the folder has no other file" with scenarios {
+  with_tool(() => {
+    write_file("bare/.site2.txt", gapped)
+    expect run_command("bare out") == left_out("0 specimens converted, 1 rejected")
+    expect read_file("out/report.txt") == """
+      0 specimens converted, 1 rejected
+
+      .site2.txt: specimen B
+        line 5: line fit "L" isn't consecutive, and is missing 20 mT
+
+      """
+  })
+}
+
 test "nothing is overwritten" with scenarios {
   with_tool(() => {
     write_file("used/thesis", "mine")
@@ -135,7 +162,8 @@ test "nothing is overwritten" with scenarios {
 
 test "a wrong LEGACY is refused" with scenarios {
   with_tool(() => {
-    write_file("bare/.hidden", good)
+    write_file("bare/.DS_Store", "Bud1\n")
+    write_file("bare/.git/config", good)
     expect run_command("nowhere out") == refusal("\"nowhere\": no such file or folder")
     expect run_command("bare out") == refusal("LEGACY has no files in it")
     expect run_command("in").exit_code == 2
@@ -144,10 +172,11 @@ test "a wrong LEGACY is refused" with scenarios {
 }
 
 test "a file that can't be read stops the run, so that no specimen goes missing" with scenarios {
+  path = each("in/two", "in/.two")
   with_tool(() => {
-    write_file("in/two", good)
-    scenarios.main_host().edit_disk((edit disk) => disk.denied = ["in/two"])
-    expect run_command("in out") == refusal("\"in/two\": access is denied")
+    write_file(path, good)
+    scenarios.main_host().edit_disk((edit disk) => disk.denied = [path])
+    expect run_command("in out") == refusal("\"{path}\": access is denied")
     expect read_file("out/converted/one") is none
   })
 }

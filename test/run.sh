@@ -31,3 +31,21 @@ test "$code" = 2
 grep -qF 'OUT has to be a new or empty folder' errors
 
 "$PROGRAM" --help | grep -qF 'usage: demag-ranges LEGACY OUT'
+
+# Of hidden names, only files with specimens count, and links that lead to them inside the folder.
+mkdir hidden hidden/.store
+cp elsewhere hidden/.git
+cp elsewhere hidden/.store/site
+ln -s .store/site hidden/.relative
+ln -s "$PWD/hidden/.store/site" hidden/.absolute
+mkfifo hidden/.pipe
+count=0
+for target in nowhere ../nowhere "$PWD/nowhere" ../elsewhere .git/below .store . .. .pipe; do
+  count=$((count + 1))
+  ln -s "$target" "hidden/.link$count"
+done
+ln -s .loop hidden/.loop
+
+"$PROGRAM" hidden found > printed 2> errors
+test "$(cat printed errors)" = '3 specimens converted, 0 rejected'
+test "$(ls -A found/converted | LC_ALL=C sort | tr '\n' ' ')" = '.absolute .git .relative '
