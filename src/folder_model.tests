@@ -8,6 +8,8 @@ const step_names: List<Text> = [
   "NRM", "20 mT", "20 mT 1", "20  mT", "2,5 mT", "100 °C", "20", "breakthrough", "mask f",
 ]
 
+const file_name_starts: List<Text> = ["#", "..", "._", ".site", "site", "site.", "~"]
+
 const line_endings: List<Text> = ["\n", "\r\n", "\r"]
 
 type Extra = unknown_line | unusable_step | wide_mask
@@ -32,6 +34,7 @@ data Block {
 }
 
 pub data DrawnFile {
+  name_start: u8,
   encoding: Encoding,
   opening: Fillers,
   has_stray_line: Bool,
@@ -50,11 +53,13 @@ data Row {
 }
 
 pub data ModelFile {
+  name: Text,
   legacy: List<u8>,
   converted: List<u8>?,
   sections: Text,
   converted_count: Int,
   rejected_count: Int,
+  is_skipped: Bool,
 }
 
 fn pick(choices: [Text], number: u8) -> Text { choices[Int(number) % choices.size] }
@@ -201,7 +206,8 @@ fn DrawnFile.rows(self) -> List<Row> {
   rows
 }
 
-pub fn DrawnFile.model(self, file_name: Str) -> ModelFile {
+pub fn DrawnFile.model(self, number: Int) -> ModelFile {
+  file_name = "{pick(file_name_starts, @name_start)}{number}"
   var legacy = "", converted = "", strays = "", sections = ""
   var faults = Map<Text, Text>(), rewritten = Map<Text, Text>()
   for at, row in @rows() {
@@ -217,9 +223,12 @@ pub fn DrawnFile.model(self, file_name: Str) -> ModelFile {
     }
   }
 
-  if @blocks.is_empty() {
+  is_skipped = @blocks.is_empty() and not file_name.starts_with(".")
+  if is_skipped {
     sections.add("\n{file_name}: skipped, because it has no specimen line\n")
-  } else if not strays.is_empty() {
+  }
+
+  if not @blocks.is_empty() and not strays.is_empty() {
     sections.add("\n{file_name}: before the first specimen\n{strays}")
   }
 
@@ -234,10 +243,12 @@ pub fn DrawnFile.model(self, file_name: Str) -> ModelFile {
 
   converted_count = faults.count((_, listed) => listed.is_empty())
   ModelFile {
+    name: file_name,
     legacy: @encoding.bytes(legacy),
     converted: if converted_count > 0 { @encoding.bytes(converted) } else { none },
     sections: if @encoding is :latin1 { sections.replace("°", "‹b0›") } else { sections },
     converted_count,
     rejected_count: faults.size - converted_count,
+    is_skipped,
   }
 }

@@ -60,20 +60,25 @@ test "what can't be converted is reported, and the rest is converted" with scena
 }
 
 test "an untidy folder gives just what the model does" (drawn: [DrawnFile; 3]) with scenarios {
-  files = List.filled_by(drawn.size, at => drawn[at].model("site{at}"))
+  files = List.filled_by(drawn.size, at => drawn[at].model(at)).sorted_by(file => file.name)
   converted = files.sum(file => file.converted_count).with_noun("specimen")
-  skipped = drawn.count(file => file.blocks.is_empty())
+  skipped = files.count(file => file.is_skipped)
   sections = files.map(file => file.sections).join("")
   var summary = "{converted} converted, {files.sum(file => file.rejected_count)} rejected"
   if skipped > 0 { summary.add(", {skipped.with_noun("file")} skipped") }
 
   scenarios.run(main, autostart: false, () => {
-    for at, file in files { write_file("in/site{at}", file.legacy) }
+    for file in files { write_file("in/{file.name}", file.legacy) }
+    if skipped == 0 and drawn.all(file => file.blocks.is_empty()) {
+      expect run_command("in out") == refusal("LEGACY has no files in it")
+      return
+    }
+
     expect run_command("in out").exit_code == if sections.is_empty() { 0 } else { 1 }
     expect read_file("out/report.txt") == "{summary}\n{sections}"
-    for at, file in files {
-      expect read_file_bytes("out/converted/site{at}") == file.converted
-      expect read_file_bytes("in/site{at}") == file.legacy
+    for file in files {
+      expect read_file_bytes("out/converted/{file.name}") == file.converted
+      expect read_file_bytes("in/{file.name}") == file.legacy
     }
   })
 }
