@@ -10,9 +10,6 @@
    site to site. Within one file, a repeated name is one specimen, and is reported.
 6. **Is a mask always 32 digits?** Any length is accepted, so a file that's cut off inside its last
    mask, `1f` becoming `1`, converts to the wrong range with no warning. Requiring 32 would catch it.
-7. **Can a file whose name begins with a dot hold specimens?** Taken to be no, for the sake of files
-   like `.DS_Store`. If one does, they're in neither the output nor the report, and the exit code
-   can be 0. Such files could be listed as skipped instead.
 8. **Should a DOS end-of-file byte, or the byte-order mark between joined files, be allowed?** Each
    is a line that can't be understood, so the specimen above it is rejected. A `specimen` line that's
    spoiled like that, or misspelled, starts no specimen: the report quotes it under the one above,
@@ -25,7 +22,8 @@
 2. My line fit is accepted exactly when its steps are one consecutive run. If it has gaps, the
    report names the specimen and the missing steps. A plane fit may skip steps.
 3. A mask with bits beyond my specimen's last step is rejected, never trimmed.
-4. Every specimen appears once, either in the converted file or in the report.
+4. Every specimen appears once, either in the converted file or in the report, whatever its file is
+   called.
 5. My legacy files are never changed, and I never get half of a conversion.
 6. A comment directly above a specimen, other than the heading, is in the converted file exactly when
    that specimen is, and still directly above it.
@@ -41,9 +39,12 @@
   as a hex code for each byte, as in `100 ‹b0›C`. In a quoted line, a tab is shown as a space.
 - Before the first specimen, a line that isn't blank or a comment is reported and left out.
 - A file whose specimens are all rejected gets no converted file.
-- Files whose names begin with a dot are ignored, and a folder with nothing else in it is refused.
 - Subfolders, pipes and files with no specimen are skipped, and the report lists them.
 - A file that can't be read, such as a link out of the folder, stops the run, and nothing is written.
+- An ordinary file whose name begins with a dot is read, and stops the run if it can't be. If it has
+  a `specimen` line, it's treated as any other, and keeps its name. So is a link to such a file that
+  stays inside the folder. All else with such a name is ignored without a word, and a folder with
+  nothing else in it is refused.
 - The output folder has to be new or empty, in a folder that exists, and can't be named as `.`.
   An empty one is replaced, so it can lose permissions that were set for sharing it with a group.
 - A converted file has no masks, so if it's converted again, its fits are reported and not misread.

@@ -88,6 +88,10 @@ pub spec fn has_specimen(lines: [List<u8>], name: [u8]) -> Bool {
   any line in lines { specimen_name(line) == name }
 }
 
+pub spec fn has_any_specimen(lines: [List<u8>]) -> Bool {
+  any line in lines { specimen_name(line) is not none }
+}
+
 pub spec fn repeats_specimen(lines: [List<u8>], name: [u8]) -> Bool {
   any at, line in lines {
     specimen_name(line) == name and has_specimen(lines[..at], name)

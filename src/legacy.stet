@@ -74,8 +74,8 @@ pub fn parse(bytes: [u8]) -> File {
     }
   }
 
-  mark_size = if bytes.starts_with(utf8_mark) { utf8_mark.size } else { 0 }
-  (preamble, entries) = read_entries(split_lines(bytes[mark_size..]))
+  mark = opening_mark(bytes)
+  (preamble, entries) = read_entries(split_lines(bytes[mark.size..]))
   spec found = entries
   specimens = group_by_name(entries)
   prove every entry in found {
@@ -89,7 +89,19 @@ pub fn parse(bytes: [u8]) -> File {
     }
   }
 
-  File { byte_order_mark: bytes[..mark_size], preamble, specimens }
+  File { byte_order_mark: mark, preamble, specimens }
+}
+
+// This needs far less memory than `parse`, for a large file that's not a lab's.
+pub fn has_specimens(bytes: [u8]) -> Bool {
+  claim result == layout.has_any_specimen(layout.file_lines(bytes))
+
+  split_lines(bytes[opening_mark(bytes).size..])
+    .any(line => parse_line(line.trim()) is :specimen(_))
+}
+
+fn opening_mark(bytes: [u8]) -> [u8] {
+  bytes[..if bytes.starts_with(utf8_mark) { utf8_mark.size } else { 0 }]
 }
 
 // Returns the lines before the first entry, and the entries.

@@ -1,10 +1,13 @@
 // demag-ranges LEGACY OUT
 import cli
 import error
+import file_details
 import file_trees { TreeWriter }
 import io
 import system
 import ./convert
+import ./layout
+import ./legacy
 import ./report { Report }
 
 // Rewrites the hex step masks in a folder of legacy lab files as named ranges of steps.
@@ -25,10 +28,12 @@ claim never uses files except [
 
 // OUT appears whole or not at all, so its files and its report are always from the same run.
 fn convert_folder(folder: Path, out: Path) -> Report {
-  // No file is passed over, unless it's hidden.
+  // No file is passed over, unless it's one to ignore.
   claim before convert_files(_, given, _) {
     any io.list_names(listed) returned all {
-      listed == folder and given == all.filter(name => not name.starts_with("."))
+      listed == folder
+        and given == all.filter(name => given.has(name))
+        and every name in all { given.has(name) or is_ignored(folder, name) returned true }
     }
   }
 
@@ -37,7 +42,7 @@ fn convert_folder(folder: Path, out: Path) -> Report {
     to == out and io.is_within(out, folder) returned false
   }
 
-  names = io.list_names(folder).filter(name => not name.starts_with("."))
+  names = io.list_names(folder).filter(name => not is_ignored(folder, name))
   if names.is_empty() { fail error.other("LEGACY has no files in it") }
   if io.is_within(out, folder) { fail error.other("OUT has to be outside LEGACY") }
 
@@ -55,6 +60,41 @@ fn convert_folder(folder: Path, out: Path) -> Report {
   })
 
   report
+}
+
+// True of what other programs leave in a folder, such as .DS_Store and .git.
+fn is_ignored(folder: Path, name: Str) -> Bool {
+  claim if not name.starts_with(".") { succeeds and not result }
+
+  // An ordinary file is only ignored once it has been read, and found to have no specimen.
+  claim if succeeds and result {
+    is_ordinary_file(folder, name) returned false
+      or any io.read returned all { not layout.has_any_specimen(layout.file_lines(all)) }
+  }
+
+  if not name.starts_with(".") { return false }
+  not (is_ordinary_file(folder, name) and legacy.has_specimens(io.read("{folder}/{name}")))
+}
+
+// A link counts if it leads to an ordinary file without leaving the folder.
+fn is_ordinary_file(folder: Path, name: Str) -> Bool {
+  path: Path = "{folder}/{name}"
+  own = io.stat_no_follow(path) else return false
+  if own.kind is not :link { return own.kind is :file }
+
+  // Nothing outside may be looked at, even to see if a link is broken, and trying prints a warning.
+  target = file_details.link_target(path)
+  leaves = if target.starts_with("/") {
+    not target.starts_with(system.raw_name_bytes("{io.real_path(folder)}/"))
+  } else {
+    target.cut('/').0 == "..".bytes
+  }
+
+  if leaves { return false }
+
+  // Nor can a link be followed if it loops, or if it leaves by way of another.
+  followed = io.stat(path) catch io.Error { reason: :invalid | :denied, .. } { none }
+  followed is some(stat) and stat.kind is :file
 }
 
 fn convert_files(folder: Path, names: [Text], edit tree: TreeWriter) -> Report {
