@@ -154,6 +154,35 @@ test "a hidden file's specimen is reported, even if the folder has no other file
   })
 }
 
+const five_steps = "step NRM\nstep 10 mT\nstep 20 mT\nstep 30 mT\nstep 40 mT\n"
+const five_converted = "specimen A\n{five_steps}line ChRM: steps NRM through 40 mT"
+
+test "a file that's cut off in its last mask is reported" with scenarios {
+  fit = "line ChRM: mask {"0".repeat(30)}1"
+  with_tool(() => {
+    write_file("in/one", "specimen A\n{five_steps}{fit}f\nspecimen B\n{five_steps}{fit}")
+    expect run_command("in out") == left_out("1 specimen converted, 1 rejected")
+    expect read_file("out/converted/one") == "{five_converted}\n"
+    expect read_file("out/report.txt") == """
+      1 specimen converted, 1 rejected
+
+      one: specimen B
+        line 14: line fit "ChRM" may be cut off: the file ends in its mask, which has fewer than 32 digits
+
+      """
+  })
+}
+
+test "a last mask is accepted if it has 32 digits, or anything follows it" with scenarios {
+  whole = "{"0".repeat(30)}1f"
+  (mask, ending) = each((whole, ""), ("0x{whole}", ""), ("1f", "\n"), ("1f", "\r"), ("1f", " "))
+  with_tool(() => {
+    write_file("in/one", "specimen A\n{five_steps}line ChRM: mask {mask}{ending}")
+    expect run_command("in out") == CommandResult { stdout: "1 specimen converted, 0 rejected\n" }
+    expect read_file("out/converted/one") == "{five_converted}{ending}"
+  })
+}
+
 test "nothing is overwritten" with scenarios {
   with_tool(() => {
     write_file("used/thesis", "mine")

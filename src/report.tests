@@ -51,6 +51,23 @@ test "each problem is put in words" {
     """
 }
 
+test "a mask that may be cut off gets no other reason" {
+  kind = each("line", "plane")
+  mask = each("0", "5", "F0", "0x1", "0X{"0".repeat(30)}1")
+  expect report_on("specimen A\nstep 1\nstep 2\nstep 3\n{kind} high T: mask {mask}").text() == """
+    0 specimens converted, 1 rejected
+
+    site: specimen A
+      line 5: {kind} fit "high T" may be cut off: the file ends in its mask, which has fewer than 32 digits
+
+    """
+}
+
+test "a last mask that isn't hex is reported as that" {
+  fit = "line L: mask {each("0x", "z1", "1 1")}"
+  expect report_on("specimen A\n{fit}").text().ends_with("at most 128 bits, in \"{fit}\"\n")
+}
+
 test "a file with no specimens is reported as a whole" {
   report = report_on(each("", "# empty\n", "Dear colleague,\nhello\n"))
   expect report.has_problems()
