@@ -49,6 +49,13 @@ pub fn from_bytes(bytes: [u8]) -> Conversion {
     }
   }
 
+  // A file that may have been cut off in a mask never has its last specimen converted.
+  claim every at, line in lines {
+    if layout.ends_in_short_mask(lines) and not layout.has_any_specimen(lines[at + 1..]) {
+      every specimen in result.converted { layout.specimen_name(line) != specimen.name }
+    }
+  }
+
   parsed = legacy.parse(bytes)
 
   // Each specimen comes from a `specimen` line, and each name on such a line has one specimen.

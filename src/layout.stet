@@ -58,6 +58,15 @@ pub spec fn spells_mask(details: [u8], mask: U128?) -> Bool {
   }
 }
 
+// True if a file's very last byte is a digit of a fit's mask, which has fewer than 32 of them.
+pub spec fn ends_in_short_mask(lines: [List<u8>]) -> Bool {
+  line = lines.last() else return false
+  byte = line.last() else return false
+  (first_word(line.trim()) == "line" or first_word(line.trim()) == "plane")
+    and digit_of(byte) < 16
+    and mask_digits(after_first_word(line.trim()).cut(':').1 else "").size < 32
+}
+
 // True if a line, without the spaces around it, says `content`.
 pub spec fn says(text: [u8], content: Content) -> Bool {
   keyword = first_word(text)

@@ -170,3 +170,18 @@ test "damage never loses a specimen" (position: u16, new_byte: u8?) {
     }
   }
 }
+
+test "wherever a file is cut in a mask, that fit isn't converted" (fit: DrawnFit, padding: u8) {
+  digits = hex(fit.bits())
+  start = "specimen A\n{"step S\n".repeat(128)}{fit.start(0)} mask "
+
+  // The mask keeps any number of its leading zeros.
+  zeros = digits.size - digits.trim_start_chars("0").size
+  for prefix in ["", "0x"] {
+    for mask in [prefix + digits, prefix + digits[Int(padding) % (zeros + 1)..]] {
+      for size in 0..mask.size {
+        expect convert.from_bytes(start + mask[..size]).converted.is_empty()
+      }
+    }
+  }
+}
