@@ -8,8 +8,6 @@
    is left out of the converted file, and the report lists each of its bad fits.
 4. **Is a name in two files one specimen?** Taken to be two, as labs reuse names such as `1a` from
    site to site. Within one file, a repeated name is one specimen, and is reported.
-6. **Is a mask always 32 digits?** Any length is accepted, so a file that's cut off inside its last
-   mask, `1f` becoming `1`, converts to the wrong range with no warning. Requiring 32 would catch it.
 8. **Should a DOS end-of-file byte, or the byte-order mark between joined files, be allowed?** Each
    is a line that can't be understood, so the specimen above it is rejected. A `specimen` line that's
    spoiled like that, or misspelled, starts no specimen: the report quotes it under the one above,
@@ -20,13 +18,15 @@
 ## Rules that must always hold
 1. A converted fit uses just the steps that I chose: its ranges give back the same mask.
 2. My line fit is accepted exactly when its steps are one consecutive run. If it has gaps, the
-   report names the specimen and the missing steps. A plane fit may skip steps.
+   report names the specimen and the missing steps. A plane fit may skip steps. A mask that's
+   unreadable, because it isn't hex or may be cut off, has no steps to judge, and is rejected.
 3. A mask with bits beyond my specimen's last step is rejected, never trimmed.
 4. Every specimen appears once, either in the converted file or in the report, whatever its file is
    called.
 5. My legacy files are never changed, and I never get half of a conversion.
 6. A comment directly above a specimen, other than the heading, is in the converted file exactly when
    that specimen is, and still directly above it.
+7. If my file is cut off inside a mask of up to 32 digits, that fit is never converted.
 
 ## Other rules that a user would notice
 - A line or plane fit of just one step is accepted. Whether a fit is good science isn't judged.

@@ -45,6 +45,9 @@ copied byte for byte. If two steps share a name, a range calls the second one `2
 A specimen is rejected whole if a line fit has gaps, if a mask is empty, isn't valid or goes beyond
 the last step, or if one of its lines can't be understood. The report gives every reason.
 
+It's also rejected if the file's very last byte is a digit of its mask, and that mask has fewer than
+32 digits, since the file may have been cut off. If the file is whole, end its last line.
+
 An unbroken run of comments directly above a `specimen` line is that specimen's notes, and is copied
 or left out with it. But a run with nothing but blank lines above it is the file's heading, and is
 copied even if the first specimen is rejected. Other comments, and blank lines, go with the specimen

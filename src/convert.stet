@@ -12,6 +12,7 @@ pub type Reason =
   | repeated_specimen(first_line: Int)
   | unusable_step_name
   | invalid_mask(Fit)
+  | cut_off_mask(Fit)
   | no_steps(Fit)
   | gaps(Fit, missing: List<Label>)
   | overreach(Fit, step_number: Int, step_count: Int)
@@ -248,7 +249,12 @@ fn fit_ranges(fit: Fit, labels: [Label]) -> FitOutcome {
   claim if result is :ranges(text) { text == rules.ranges_of(fit, labels) }
   claim if result is :refused(reasons) { rules.is_owed_reason(reasons[0], :fit(fit), labels) }
 
-  mask = fit.mask else return :refused([:invalid_mask(fit)])
+  mask = match fit.mask {
+    :bits(bits) => bits
+    :invalid => return :refused([:invalid_mask(fit)])
+    :cut_off => return :refused([:cut_off_mask(fit)])
+  }
+
   match fits.judge(fit.kind, mask, labels.size) {
     :accepted(ranges) => :ranges(step_names.ranges_text(ranges, labels))
     :no_steps => :refused([:no_steps(fit)])

@@ -10,7 +10,8 @@ fn problems(text: Str) -> List<(Int, Reason)> {
 }
 
 test "masks become ranges, and the rest is copied" {
-  expect contents("# site\nspecimen A\n{steps}\n  line L: mask 0f \nplane P: mask d") == concat([
+  text = "# site\nspecimen A\n{steps}\n  line L: mask 0f \nplane P: mask {"0".repeat(31)}d"
+  expect contents(text) == concat([
     "# site\nspecimen A\n{steps}\n  line L: steps NRM through 60 mT \n",
     "plane P: steps NRM; 20 mT through 60 mT",
   ])

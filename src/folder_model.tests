@@ -48,6 +48,7 @@ data Row {
   legacy: Text,
   converted: Text,
   faults: List<Text>,
+  fault_at_end: Text? = none,  // what's said instead, if its last byte is the file's
   filler: Filler? = none,
   owner: Text? = none,  // the name of the specimen that it belongs to
 }
@@ -77,7 +78,12 @@ fn filler_rows(fillers: [Filler], place: Str) -> List<Row> {
 }
 
 fn Row.padded(self, pad: Str, ending: Str) -> Row {
-  Row { ..self, legacy: "{pad}{@legacy}{pad}{ending}", converted: "{pad}{@converted}{pad}{ending}" }
+  Row {
+    ..self,
+    legacy: "{pad}{@legacy}{pad}{ending}",
+    converted: "{pad}{@converted}{pad}{ending}",
+    fault_at_end: if pad.is_empty() { @fault_at_end } else { none },
+  }
 }
 
 fn Block.labels(self) -> List<Text> {
@@ -96,7 +102,13 @@ fn DrawnFit.row(self, labels: [Text]) -> Row {
   hex = pick([mask.hex(1), "0x{mask.hex(32)}", "0X{mask.hex(40).upper_ascii()}"], @spelling)
   legacy = "{kind} high T: mask {hex}"
   title = "{kind} fit \"high T\""
-  last = chosen.last() else return copied(legacy, ["{title} chooses no steps"])
+  var row = copied(legacy)
+  if hex.size < 32 {
+    row.fault_at_end =
+      "{title} may be cut off: the file ends in its mask, which has fewer than 32 digits"
+  }
+
+  last = chosen.last() else return Row { ..row, faults: ["{title} chooses no steps"] }
 
   var faults = List<Text>()
   missing = List
@@ -112,7 +124,7 @@ fn DrawnFit.row(self, labels: [Text]) -> Row {
     faults.push("{title} reaches step {last + 1}, but the specimen has {count}")
   }
 
-  if not faults.is_empty() { return copied(legacy, faults) }
+  if not faults.is_empty() { return Row { ..row, faults } }
   var ranges = ""
   for step in chosen {
     if not chosen.has(step - 1) {
@@ -122,7 +134,7 @@ fn DrawnFit.row(self, labels: [Text]) -> Row {
     }
   }
 
-  Row { legacy, converted: "{kind} high T: steps {ranges}", faults }
+  Row { ..row, converted: "{kind} high T: steps {ranges}" }
 }
 
 fn Extra.row(self) -> Row {
@@ -201,6 +213,7 @@ fn DrawnFile.rows(self) -> List<Row> {
     edit last = rows[rows.size - 1]
     last.legacy = last.legacy.trim_suffix(pick(line_endings, block.ending))
     last.converted = last.converted.trim_suffix(pick(line_endings, block.ending))
+    if last.fault_at_end is some(fault) { last.faults = [fault] }
   }
 
   rows

@@ -1,7 +1,6 @@
 // What a legacy file's bytes mean, for claims. This follows the table in README.md, and shares no
 // code with the reader.
-import u128 { U128 }
-import ./legacy { Content, Entry, Line, Specimen }
+import ./legacy { Content, Entry, Line, Mask, Specimen }
 
 spec fn first_line_size(bytes: [u8]) -> Int {
   claim min(1, bytes.size) <= result <= bytes.size
@@ -16,6 +15,9 @@ pub spec fn lines_of(bytes: [u8]) -> List<List<u8>> {
 
   // No byte falls between two lines.
   claim result.flat_map(line => line) == bytes
+
+  // Only the last line can be without an ending.
+  claim every at in 0..result.size - 1 { result[at].last() is some('\r' | '\n') }
 
   if bytes.size == 0 { return [] }
   [bytes[..first_line_size(bytes)]] + lines_of(bytes[first_line_size(bytes)..])
@@ -49,12 +51,15 @@ spec fn has_mask(details: [u8]) -> Bool {
     and value_of_digits(digits, 16) < 1 << 128
 }
 
-// True if `mask` is the whole number that's written after a fit's colon, or none if there isn't
-// one.
-pub spec fn spells_mask(details: [u8], mask: U128?) -> Bool {
+// True if `mask` is the whole number that's written after a fit's colon, or says why there's none.
+pub spec fn spells_mask(details: [u8], ends_file: Bool, mask: Mask) -> Bool {
+  may_be_cut = ends_file and mask_digits(details).size < 32
   match mask {
-    some(bits) => has_mask(details) and bits.value() == value_of_digits(mask_digits(details), 16)
-    none => not has_mask(details)
+    :bits(bits) => has_mask(details)
+      and not may_be_cut
+      and bits.value() == value_of_digits(mask_digits(details), 16)
+    :cut_off => has_mask(details) and may_be_cut
+    :invalid => not has_mask(details)
   }
 }
 
@@ -67,8 +72,9 @@ pub spec fn ends_in_short_mask(lines: [List<u8>]) -> Bool {
     and mask_digits(after_first_word(line.trim()).cut(':').1 else "").size < 32
 }
 
-// True if a line, without the spaces around it, says `content`.
-pub spec fn says(text: [u8], content: Content) -> Bool {
+// True if a line says `content`.
+pub spec fn says(line: [u8], content: Content) -> Bool {
+  text = line.trim()
   keyword = first_word(text)
   (name, details) = after_first_word(text).cut(':')
   if text.size == 0 { return content is :blank }
@@ -85,7 +91,7 @@ pub spec fn says(text: [u8], content: Content) -> Bool {
   content is :fit(fit)
     and (fit.kind == :line) == (keyword == "line")
     and fit.name == name.trim()
-    and spells_mask(details else "", fit.mask)
+    and spells_mask(details else "", not line[line.size - 1].is_space(), fit.mask)
 }
 
 // The name on a `specimen` line, or none for any other line.
@@ -133,7 +139,7 @@ pub spec fn noted_specimen_line(lines: [List<u8>], at: Int) -> List<u8> {
 pub spec fn is_line_of(lines: [List<u8>], line: Line) -> Bool {
   1 <= line.number <= lines.size
     and line.bytes == lines[line.number - 1]
-    and says(line.bytes.trim(), line.content)
+    and says(line.bytes, line.content)
 }
 
 // True if `found` are the file's lines from `start` on, and none is skipped.

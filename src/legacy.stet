@@ -5,11 +5,12 @@ import ./fits
 import ./layout
 import ./step_mask
 
-pub data Fit {
-  kind: fits.Kind,
-  name: [u8],
-  mask: U128?,  // none if the line has no valid mask
-}
+pub type Mask =
+  | bits(U128)
+  | invalid
+  | cut_off  // the file ends in it, and may have lost some of its digits
+
+pub data Fit { kind: fits.Kind, name: [u8], mask: Mask }
 
 pub type Content = blank | comment | specimen(name: [u8]) | step(name: [u8]) | fit(Fit) | unknown
 
@@ -34,6 +35,7 @@ pub data File {
 const utf8_mark = "\u{feff}"
 const line_breaks = ascii_set("\r\n")
 const blanks = ascii_set(" \t")
+const full_mask_digits = 32
 
 spec fn has_distinct_names(specimens: [Specimen]) -> Bool {
   every j in 0..specimens.size {
@@ -96,8 +98,7 @@ pub fn parse(bytes: [u8]) -> File {
 pub fn has_specimens(bytes: [u8]) -> Bool {
   claim result == layout.has_any_specimen(layout.file_lines(bytes))
 
-  split_lines(bytes[opening_mark(bytes).size..])
-    .any(line => parse_line(line.trim()) is :specimen(_))
+  split_lines(bytes[opening_mark(bytes).size..]).any(line => parse_line(line) is :specimen(_))
 }
 
 fn opening_mark(bytes: [u8]) -> [u8] {
@@ -133,7 +134,7 @@ fn read_entries(lines: [[u8]]) -> (List<Line>, List<Entry>) {
       layout.start_of(entry) + entry.lines.size == index
     }
 
-    line = Line { number: index + 1, bytes: written, content: parse_line(written.trim()) }
+    line = Line { number: index + 1, bytes: written, content: parse_line(written) }
     edit above = if entries.is_empty() { preamble } else { entries[entries.size - 1].lines }
     if line.content is :specimen(name) {
       notes = above.split_off(notes_start(above))
@@ -219,9 +220,11 @@ fn split_lines(bytes: [u8]) -> List<[u8]> {
   lines
 }
 
-fn parse_line(line: [u8]) -> Content {
-  claim layout.says(line, result)
+// `written` is a whole line, with its ending.
+fn parse_line(written: [u8]) -> Content {
+  claim layout.says(written, result)
 
+  line = written.trim()
   if line.is_empty() { return :blank }
   if line.starts_with("#") { return :comment }
   (keyword, rest) = cut_word(line)
@@ -232,21 +235,22 @@ fn parse_line(line: [u8]) -> Content {
 
   kind = fits.Kind.all.first_where(kind => kind.name.bytes == keyword) else return :unknown
   if name.trim().is_empty() { return :unknown }
-  :fit(Fit {
-    kind,
-    name: name.trim(),
-    mask: if details is some(text) { parse_mask(text) } else { none },
-  })
+
+  // Only a file's last line can have nothing after its text, not even an ending.
+  ends_file = written.trim_end().size == written.size
+  :fit(Fit { kind, name: name.trim(), mask: parse_mask(details else "", ends_file) })
 }
 
 // Reads what follows a fit's colon, as in " mask 0x3c".
-fn parse_mask(details: [u8]) -> U128? {
+fn parse_mask(details: [u8], ends_file: Bool) -> Mask {
   // Every digit counts, so a mask that's too wide is refused and not trimmed.
-  claim layout.spells_mask(details, result)
+  claim layout.spells_mask(details, ends_file, result)
 
   (keyword, hex) = cut_word(details.trim())
-  if keyword != "mask".bytes { return none }
-  step_mask.from_hex(if hex.starts_with("0x") or hex.starts_with("0X") { hex[2..] } else { hex })
+  if keyword != "mask".bytes { return :invalid }
+  digits = if hex.starts_with("0x") or hex.starts_with("0X") { hex[2..] } else { hex }
+  bits = step_mask.from_hex(digits) else return :invalid
+  if ends_file and digits.size < full_mask_digits { :cut_off } else { :bits(bits) }
 }
 
 fn cut_word(text: [u8]) -> ([u8], [u8]) {

@@ -4,22 +4,22 @@ test "each kind of line" {
   expect parse_line("specimen \t SV 01:a") == :specimen("SV 01:a")
   expect parse_line(each("step 10 mT", "step 10 mT : 351.2 54.1 12:30")) == :step("10 mT")
   expect parse_line(
-    each("line high T: mask 3c", "line\thigh T :mask  0x3C", "line high T: mask 0X3c")
-  ) == :fit(Fit { kind: :line, name: "high T", mask: U128 { low: 0x3c } })
+    each("line high T: mask 3c", "line\thigh T :mask  0x3C", "line high T: mask 0X3c") + "\n"
+  ) == :fit(Fit { kind: :line, name: "high T", mask: :bits(U128 { low: 0x3c }) })
   expect parse_line(each("specimens 2", "lien A: mask 3", "line : mask 3", "plane")) is :unknown
 }
 
 test "a fit with no valid mask is still a fit" {
   details = each("", ":", ": mask", ": mask 0x", ": mask 3 c", ": 3c", ": steps 20")
-  expect parse_line("plane A{details}") == :fit(Fit { kind: :plane, name: "A", mask: none })
+  expect parse_line("plane A{details}") == :fit(Fit { kind: :plane, name: "A", mask: :invalid })
 }
 
 test "a mask of more than 128 bits isn't cut down, but leading zeros are no bits" {
   start = "line A: mask {each("", "0x")}"
   too_wide = each("1{"0".repeat(31)}1", "01{"0".repeat(40)}1", "f".repeat(33), "z{"0".repeat(31)}1")
-  expect parse_line(start + too_wide) == :fit(Fit { kind: :line, name: "A", mask: none })
+  expect parse_line(start + too_wide) == :fit(Fit { kind: :line, name: "A", mask: :invalid })
   expect parse_line(start + "0".repeat(40) + "1")
-    == :fit(Fit { kind: :line, name: "A", mask: U128 { low: 1 } })
+    == :fit(Fit { kind: :line, name: "A", mask: :bits(U128 { low: 1 }) })
 }
 
 test "lines end in any of three ways, and keep their endings" {

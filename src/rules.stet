@@ -26,7 +26,7 @@ pub spec fn names_in(entry: Entry) -> List<List<u8>> {
 pub spec fn labels_in(entry: Entry) -> List<List<u8>> { step_names.labels_of(names_in(entry)) }
 
 pub spec fn is_sound_fit(fit: Fit, step_count: Int) -> Bool {
-  fit.mask is some(mask)
+  fit.mask is :bits(mask)
     and fits.stays_within(mask, step_count)
     and if fit.kind == :line { fits.is_one_run(mask) } else { fits.chooses_any(mask) }
 }
@@ -51,7 +51,7 @@ pub spec fn is_sound(specimen: Specimen) -> Bool {
 }
 
 pub spec fn ranges_of(fit: Fit, labels: [List<u8>]) -> List<u8> {
-  mask = fit.mask else return []
+  :bits(mask) = fit.mask else return []
   step_names.written_ranges(step_mask.runs(mask), labels)
 }
 
@@ -75,14 +75,14 @@ pub spec fn converted_specimen(specimen: Specimen) -> List<u8> {
 pub proof fn converted_fit_reads_back(entry: Entry, line: Line, step: Int) {
   require is_sound_entry(entry, false) and entry.lines.has(line)
   claim if line.content is :fit(fit) {
-    fit.mask is some(mask)
+    fit.mask is :bits(mask)
       and read_back.is_readable(ranges_of(fit, labels_in(entry)), labels_in(entry))
       and read_back.names_step(ranges_of(fit, labels_in(entry)), labels_in(entry), step)
         == (0 <= step < width and chooses(mask, step))
   }
 
   :fit(fit) = line.content else return
-  mask = fit.mask else return
+  :bits(mask) = fit.mask else return
   ranges = step_mask.runs(mask)
   prove every range in ranges { chooses(mask, range.last) }
   read_back.plain_names_give_clear_labels(names_in(entry))
@@ -91,7 +91,7 @@ pub proof fn converted_fit_reads_back(entry: Entry, line: Line, step: Int) {
 
 // The labels of the steps that a line fit skips, in order.
 pub spec fn missing_labels(fit: Fit, labels: [List<u8>]) -> List<List<u8>> {
-  mask = fit.mask else return []
+  :bits(mask) = fit.mask else return []
   fits.missing_steps(fit.kind, mask, labels.size).map(step => labels[step])
 }
 
