@@ -22,6 +22,18 @@ test "a mask of more than 128 bits isn't cut down, but leading zeros are no bits
     == :fit(Fit { kind: :line, name: "A", mask: :bits(U128 { low: 1 }) })
 }
 
+test "a mark inside a line is no space, and nor is part of a mark at its end" {
+  mark = each("\u{1a}", "\u{feff}")
+  expect parse_line("specimen{mark}A\n") is :unknown
+  expect parse_line("specimen {mark}A\n") == :specimen("{mark}A")
+  expect parse_line("step NRM{mark}: 1\n") == :step("NRM{mark}")
+  expect parse_line("line A: mask {mark}1\n") is :fit(fit) and fit.mask is :invalid
+
+  piece = each(copy "\u{feff}".bytes[..2], copy "\u{feff}".bytes[1..])
+  expect parse_line(concat([piece, "specimen A\n"])) is :unknown
+  expect parse_line(concat(["specimen ", piece, "\n"])) == :specimen(piece)
+}
+
 test "lines end in any of three ways, and keep their endings" {
   expect split_lines("a\r\nb\rc\n\nd").join("|") == "a\r\n|b\r|c\n|\n|d".bytes
   expect split_lines("").is_empty()

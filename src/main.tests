@@ -183,6 +183,41 @@ test "a last mask is accepted if it has 32 digits, or anything follows it" with 
   })
 }
 
+test "a DOS end-of-file byte is ignored, and copied" with scenarios {
+  with_tool(() => {
+    write_file("in/one", good.replace("\n", "\r\n") + "\u{1a}")
+    write_file("in/two", "specimen B\n{steps}line L: mask 3\u{1a}")
+    expect run_command("in out") == CommandResult { stdout: "2 specimens converted, 0 rejected\n" }
+    expect read_file("out/converted/one") == good_converted.replace("\n", "\r\n") + "\u{1a}"
+    expect read_file("out/converted/two")
+      == "specimen B\n{steps}line L: steps NRM through 20 mT\u{1a}"
+  })
+}
+
+test "the byte-order marks of joined files are ignored, and copied" with scenarios {
+  last = "\u{feff}specimen C\n{steps}line L:"
+  with_tool(() => {
+    write_file("in/one", "\u{feff}{good}\u{feff}{gapped}{last} mask 6\n")
+    expect run_command("in out") == left_out("2 specimens converted, 1 rejected")
+    expect read_file("out/converted/one")
+      == "\u{feff}{good_converted}{last} steps 20 mT through 60 mT\n"
+    expect read_file("out/report.txt") == """
+      2 specimens converted, 1 rejected
+
+      one: specimen B
+        line 10: line fit "L" isn't consecutive, and is missing 20 mT
+
+      """
+  })
+}
+
+test "a hidden file's specimen line may have marks around it" with scenarios {
+  with_tool(() => {
+    write_file("in/.two", "\n\u{1a}\u{feff}specimen B\u{1a}")
+    expect run_command("in out") == CommandResult { stdout: "2 specimens converted, 0 rejected\n" }
+  })
+}
+
 test "nothing is overwritten" with scenarios {
   with_tool(() => {
     write_file("used/thesis", "mine")
