@@ -11,6 +11,8 @@ const step_names: List<Text> = [
 const file_name_starts: List<Text> = ["#", "..", "._", ".site", "site", "site.", "~"]
 
 const line_endings: List<Text> = ["\n", "\r\n", "\r"]
+const mark = "\u{feff}"
+const pads: List<Text> = ["", " \t", "\u{1a}", "", mark, " \u{1a}{mark}\t{mark}{mark}\u{1a}"]
 
 type Extra = unknown_line | unusable_step | wide_mask
 type Encoding = utf8 | utf8_with_mark | latin1
@@ -21,6 +23,8 @@ type Fillers = List<Filler> where it.size <= 4
 // Unless it's `unchecked`, a mask is cut down to the specimen's steps, so that many convert.
 data DrawnFit { is_line: Bool, bits: u8, is_unchecked: Bool, spelling: u8 }
 
+data Padding { before: u8, after: u8 }
+
 // A `specimen` line and what follows it.
 data Block {
   name: u8,
@@ -29,7 +33,7 @@ data Block {
   has_fits_first: Bool,
   extra: Extra?,
   closing: Fillers,
-  is_padded: Bool,
+  padding: Padding,
   ending: u8,
 }
 
@@ -39,6 +43,7 @@ pub data DrawnFile {
   opening: Fillers,
   has_stray_line: Bool,
   below_stray_line: Fillers,
+  top_padding: Padding,
   blocks: List<Block>,
   has_last_ending: Bool,
 }
@@ -77,12 +82,13 @@ fn filler_rows(fillers: [Filler], place: Str) -> List<Row> {
   })
 }
 
-fn Row.padded(self, pad: Str, ending: Str) -> Row {
+fn Row.padded(self, padding: Padding, ending: Str) -> Row {
+  (before, after) = (pick(pads, padding.before), pick(pads, padding.after))
   Row {
     ..self,
-    legacy: "{pad}{@legacy}{pad}{ending}",
-    converted: "{pad}{@converted}{pad}{ending}",
-    fault_at_end: if pad.is_empty() { @fault_at_end } else { none },
+    legacy: "{before}{@legacy}{after}{ending}",
+    converted: "{before}{@converted}{after}{ending}",
+    fault_at_end: if after.is_empty() { @fault_at_end } else { none },
   }
 }
 
@@ -173,14 +179,13 @@ fn Block.rows(self, first_use: Int?) -> List<Row> {
   if @extra is some(extra) { rows.push(extra.row()) }
   rows += filler_rows(@closing, "below {name}")
 
-  pad = if @is_padded { " \t" } else { "" }
-  rows.map(row => Row { ..row.padded(pad, pick(line_endings, @ending)), owner: name })
+  rows.map(row => Row { ..row.padded(@padding, pick(line_endings, @ending)), owner: name })
 }
 
 fn Encoding.bytes(self, text: Str) -> List<u8> {
   match self {
     :utf8 => copy text.bytes
-    :utf8_with_mark => concat(["\u{feff}", text])
+    :utf8_with_mark => concat([mark, text])
     :latin1 => text.bytes.replace("°", [0xb0])
   }
 }
@@ -193,7 +198,7 @@ fn DrawnFile.rows(self) -> List<Row> {
 
   top += filler_rows(@below_stray_line, "further down")
 
-  var rows = top.map(row => row.padded("", "\r\n")), first_uses = Map<Text, Int>()
+  var rows = top.map(row => row.padded(@top_padding, "\r\n")), first_uses = Map<Text, Int>()
   for block in @blocks {
     name = pick(specimen_names, block.name)
 
@@ -223,7 +228,15 @@ pub fn DrawnFile.model(self, number: Int) -> ModelFile {
   file_name = "{pick(file_name_starts, @name_start)}{number}"
   var legacy = "", converted = "", strays = "", sections = ""
   var faults = Map<Text, Text>(), rewritten = Map<Text, Text>()
-  for at, row in @rows() {
+
+  // A byte-order mark that opens the file is the file's, and not its first line's.
+  var rows = @rows()
+  if @encoding is not :utf8_with_mark and rows.size > 0 and rows[0].legacy.starts_with(mark) {
+    converted.add(mark)
+    rows[0].converted = rows[0].converted.trim_prefix(mark)
+  }
+
+  for at, row in rows {
     legacy.add(row.legacy)
     listed = row.faults.map(fault => "  line {at + 1}: {fault}\n").join("")
     if row.owner is some(name) {
