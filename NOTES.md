@@ -8,10 +8,6 @@
    is left out of the converted file, and the report lists each of its bad fits.
 4. **Is a name in two files one specimen?** Taken to be two, as labs reuse names such as `1a` from
    site to site. Within one file, a repeated name is one specimen, and is reported.
-8. **Should a DOS end-of-file byte, or the byte-order mark between joined files, be allowed?** Each
-   is a line that can't be understood, so the specimen above it is rejected. A `specimen` line that's
-   spoiled like that, or misspelled, starts no specimen: the report quotes it under the one above,
-   along with any faults that follow, and doesn't count it.
 9. **Can a step's name have a colon in it?** Taken to be no, so `step AF:10` and `step AF:20` are both
    named `AF`, and a range over them reads `AF #1 through AF #2`.
 
@@ -35,6 +31,8 @@
 - A fit's mask counts all of its specimen's steps, even those that are listed below the fit.
 - Keywords are in lower case. Names are compared byte for byte, without the spaces around them.
 - Lines may end in LF, CR LF or CR, and any encoding that extends ASCII is kept.
+- Inside a line, 0x1A and a byte-order mark are bytes like any other. The mark that opens a file
+  opens its converted file too, even if the first specimen is rejected.
 - The report is UTF-8. Bytes that aren't, invisible characters and the brackets `‹` and `›` are shown
   as a hex code for each byte, as in `100 ‹b0›C`. In a quoted line, a tab is shown as a space.
 - Before the first specimen, a line that isn't blank or a comment is reported and left out.

@@ -39,6 +39,9 @@ very large ones that aren't legacy files out of the folder.
 | `plane NAME: mask HEX` | A plane fit, which may skip steps. |
 | `# TEXT` | A comment. |
 
+Spaces at either end of a line are ignored in reading, and copied with the line. So are a DOS
+end-of-file byte (0x1A) and the UTF-8 byte-order mark that's left when files are joined.
+
 In a converted file, each `mask HEX` becomes `steps RANGES`, and the specimen's other lines are
 copied byte for byte. If two steps share a name, a range calls the second one `20 mT #2`.
 

@@ -2,6 +2,7 @@
 import ./fits
 import ./layout
 import ./legacy { Entry, Fit, Line, Specimen }
+import ./padding
 import ./rules
 import ./step_names { Label }
 
@@ -270,8 +271,8 @@ fn fit_ranges(fit: Fit, labels: [Label]) -> FitOutcome {
   }
 }
 
-// Replaces what follows the colon of a fit's line, and keeps its indent and its ending. The word
+// Replaces what follows the colon of a fit's line, and keeps the padding at both ends. The word
 // "steps" stops a second run from reading a step named "20" as a mask.
 fn with_ranges(line: [u8], ranges: [u8]) -> List<u8> {
-  concat([line.cut(':').0, ": steps ", ranges, line[line.trim_end().size..]])
+  concat([line.cut(':').0, ": steps ", ranges, line[padding.trim_end(line).size..]])
 }

@@ -31,6 +31,32 @@ pub spec fn file_lines(bytes: [u8]) -> List<List<u8>> {
   lines_of(bytes[byte_order_mark(bytes).size..])
 }
 
+// At either end of a line, a DOS end-of-file byte and a byte-order mark count as spaces do.
+spec fn is_padding(byte: u8) -> Bool { byte is ' ' | '\t' | '\n' | '\r' | 0x0c | 0x1a }
+
+// Where the padding at the end of a line begins.
+pub spec fn text_end(line: [u8]) -> Int {
+  decreases line.size
+  claim 0 <= result <= line.size
+
+  if line.size > 0 and is_padding(line[line.size - 1]) { return text_end(line[..line.size - 1]) }
+  if line.ends_with([0xef, 0xbb, 0xbf]) { text_end(line[..line.size - 3]) } else { line.size }
+}
+
+// Where the padding at the start of a line ends.
+pub spec fn text_start(line: [u8]) -> Int {
+  decreases line.size
+  claim 0 <= result <= line.size
+
+  if line.size > 0 and is_padding(line[0]) { return 1 + text_start(line[1..]) }
+  if line.starts_with([0xef, 0xbb, 0xbf]) { 3 + text_start(line[3..]) } else { 0 }
+}
+
+pub spec fn text_of(line: [u8]) -> [u8] {
+  rest = line[..text_end(line)]
+  rest[text_start(rest)..]
+}
+
 pub spec fn first_word(text: [u8]) -> [u8] {
   text[..text.find_where(byte => byte == ' ' or byte == '\t') else text.size]
 }
@@ -67,14 +93,14 @@ pub spec fn spells_mask(details: [u8], ends_file: Bool, mask: Mask) -> Bool {
 pub spec fn ends_in_short_mask(lines: [List<u8>]) -> Bool {
   line = lines.last() else return false
   byte = line.last() else return false
-  (first_word(line.trim()) == "line" or first_word(line.trim()) == "plane")
+  (first_word(text_of(line)) == "line" or first_word(text_of(line)) == "plane")
     and digit_of(byte) < 16
-    and mask_digits(after_first_word(line.trim()).cut(':').1 else "").size < 32
+    and mask_digits(after_first_word(text_of(line)).cut(':').1 else "").size < 32
 }
 
 // True if a line says `content`.
 pub spec fn says(line: [u8], content: Content) -> Bool {
-  text = line.trim()
+  text = text_of(line)
   keyword = first_word(text)
   (name, details) = after_first_word(text).cut(':')
   if text.size == 0 { return content is :blank }
@@ -91,12 +117,12 @@ pub spec fn says(line: [u8], content: Content) -> Bool {
   content is :fit(fit)
     and (fit.kind == :line) == (keyword == "line")
     and fit.name == name.trim()
-    and spells_mask(details else "", not line[line.size - 1].is_space(), fit.mask)
+    and spells_mask(details else "", text_end(line) == line.size, fit.mask)
 }
 
 // The name on a `specimen` line, or none for any other line.
 pub spec fn specimen_name(line: [u8]) -> [u8]? {
-  if first_word(line.trim()) == "specimen" { after_first_word(line.trim()) } else { none }
+  if first_word(text_of(line)) == "specimen" { after_first_word(text_of(line)) } else { none }
 }
 
 pub spec fn has_specimen(lines: [List<u8>], name: [u8]) -> Bool {
@@ -113,8 +139,8 @@ pub spec fn repeats_specimen(lines: [List<u8>], name: [u8]) -> Bool {
   }
 }
 
-pub spec fn is_blank(line: [u8]) -> Bool { line.trim().size == 0 }
-pub spec fn is_comment(line: [u8]) -> Bool { line.trim().starts_with("#") }
+pub spec fn is_blank(line: [u8]) -> Bool { text_of(line).size == 0 }
+pub spec fn is_comment(line: [u8]) -> Bool { text_of(line).starts_with("#") }
 
 // Where the notes of the `specimen` line at `at` begin. They're the unbroken run of comments
 // directly above it, unless only blank lines are above that, which makes it the file's heading.

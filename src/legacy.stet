@@ -3,6 +3,7 @@
 import u128 { U128 }
 import ./fits
 import ./layout
+import ./padding
 import ./step_mask
 
 pub type Mask =
@@ -32,7 +33,6 @@ pub data File {
   specimens: List<Specimen>,  // one for each name, in the order of the file
 }
 
-const utf8_mark = "\u{feff}"
 const line_breaks = ascii_set("\r\n")
 const blanks = ascii_set(" \t")
 const full_mask_digits = 32
@@ -102,7 +102,7 @@ pub fn has_specimens(bytes: [u8]) -> Bool {
 }
 
 fn opening_mark(bytes: [u8]) -> [u8] {
-  bytes[..if bytes.starts_with(utf8_mark) { utf8_mark.size } else { 0 }]
+  bytes[..if bytes.starts_with(padding.byte_order_mark) { padding.byte_order_mark.size } else { 0 }]
 }
 
 // Returns the lines before the first entry, and the entries.
@@ -224,7 +224,7 @@ fn split_lines(bytes: [u8]) -> List<[u8]> {
 fn parse_line(written: [u8]) -> Content {
   claim layout.says(written, result)
 
-  line = written.trim()
+  line = padding.trim(written)
   if line.is_empty() { return :blank }
   if line.starts_with("#") { return :comment }
   (keyword, rest) = cut_word(line)
@@ -237,7 +237,7 @@ fn parse_line(written: [u8]) -> Content {
   if name.trim().is_empty() { return :unknown }
 
   // Only a file's last line can have nothing after its text, not even an ending.
-  ends_file = written.trim_end().size == written.size
+  ends_file = padding.trim_end(written).size == written.size
   :fit(Fit { kind, name: name.trim(), mask: parse_mask(details else "", ends_file) })
 }
 

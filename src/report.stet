@@ -2,6 +2,7 @@
 import system
 import ./convert { Conversion, Problem, Rejected }
 import ./legacy { Fit }
+import ./padding
 import ./visible { shown }
 
 pub type Report {
@@ -105,7 +106,7 @@ fn problem_line(problem: Problem) -> Text {
 
 fn describe(problem: Problem) -> Text {
   // Tabs often separate a line's columns, and would be hard to read as codes.
-  quoted = "\"{shown(problem.line.bytes.trim().replace("\t", " "))}\""
+  quoted = "\"{shown(padding.trim(problem.line.bytes).replace("\t", " "))}\""
   match problem.reason {
     :unknown_line => "{quoted} isn't a specimen, a step, a named fit or a comment"
     :before_first_specimen => "{quoted} belongs to no specimen"

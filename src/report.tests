@@ -95,9 +95,8 @@ test "a rejected specimen isn't reported under the name of a converted one" {
 }
 
 test "a line that's refused for something invisible doesn't look sound in the report" {
-  // Joining two files leaves a byte-order mark in the middle.
-  (hidden, line) = each(("\u{feff}", "\u{feff}specimen B"), ("\u{a0}", "specimen\u{a0}B"))
-  report = report_on("specimen A\n{line}\n")
+  hidden = each("\u{feff}", "\u{1a}", "\u{a0}")
+  report = report_on("specimen A\nspecimen{hidden}B\n")
   expect report.has_problems()
   expect not report.text().contains(hidden)
 }

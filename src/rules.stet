@@ -1,12 +1,11 @@
 // When a specimen converts, and what's owed for it either way, for claims.
 import ./convert { Problem, Reason }
 import ./fits
+import ./layout
 import ./legacy { Content, Entry, Fit, Line, Specimen }
 import ./read_back
 import ./step_mask { chooses, width }
 import ./step_names
-
-const whitespace = ascii_set(" \t\n\r\u{c}")
 
 // A fit is judged against the steps of its own entry, wherever they are in it.
 pub spec fn names_in(entry: Entry) -> List<List<u8>> {
@@ -58,7 +57,7 @@ pub spec fn ranges_of(fit: Fit, labels: [List<u8>]) -> List<u8> {
 // Only what follows a fit's colon changes.
 pub spec fn converted_line(line: Line, labels: [List<u8>]) -> List<u8> {
   :fit(fit) = line.content else return line.bytes
-  ending = line.bytes[line.bytes.trim_end_chars(whitespace).size..]
+  ending = line.bytes[layout.text_end(line.bytes)..]
   line.bytes.cut(':').0 + ": steps " + ranges_of(fit, labels) + ending
 }
 
