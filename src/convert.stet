@@ -80,7 +80,37 @@ pub fn from_bytes(bytes: [u8]) -> Conversion {
     prove not rules.is_sound_line(specimen.entries[1].lines[0].content, specimen.entries[1], true)
   }
 
-  file(parsed)
+  prove every specimen in parsed.specimens {
+    rules.converted_specimen(specimen)
+      .starts_with(layout.noted_specimen_line(lines, layout.first_use_of(specimen)))
+  } by {
+    rules.converted_specimen_keeps_its_notes(lines, specimen)
+  }
+
+  prove every specimen in parsed.specimens {
+    every entry in specimen.entries {
+      if layout.ends_in_short_mask(lines)
+          and not layout.has_any_specimen(lines[layout.start_of(entry) + 1..]) {
+        not rules.is_sound(specimen)
+      }
+    }
+  } by {
+    rules.cut_entry_is_unsound(lines, entry)
+  }
+
+  conversion = file(parsed)
+  spec sound = parsed.specimens.filter(specimen => rules.is_sound(specimen))
+  prove every at, converted in conversion.converted {
+    any specimen in parsed.specimens {
+      specimen.name == converted.name
+        and rules.is_sound(specimen)
+        and converted.bytes == rules.converted_specimen(specimen)
+    }
+  } by {
+    prove parsed.specimens.has(sound[at]) and rules.is_sound(sound[at])
+  }
+
+  conversion
 }
 
 pub fn file(file: legacy.File) -> Conversion {

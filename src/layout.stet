@@ -145,6 +145,10 @@ pub spec fn is_comment(line: [u8]) -> Bool { text_of(line).starts_with("#") }
 // Where the notes of the `specimen` line at `at` begin. They're the unbroken run of comments
 // directly above it, unless only blank lines are above that, which makes it the file's heading.
 pub spec fn notes_start(lines: [List<u8>], at: Int) -> Int {
+  claim if 0 <= at <= lines.size {
+    0 <= result <= at and every above in result..at { is_comment(lines[above]) }
+  }
+
   if not 0 <= at <= lines.size { return at }
   first = (lines[..at].find_last_where(line => not is_comment(line)) else -1) + 1
   if every line in lines[..first] { is_blank(line) } { at } else { first }
@@ -204,6 +208,31 @@ pub spec fn begins_entry_of(lines: [List<u8>], entry: Entry) -> Bool {
 
 pub spec fn is_entry_of(lines: [List<u8>], entry: Entry) -> Bool {
   begins_entry_of(lines, entry) and is_boundary(lines, start_of(entry) + entry.lines.size)
+}
+
+// An entry stops short of the next one's notes, and any later ones are below that specimen's line.
+pub proof fn entry_has_no_note(lines: [List<u8>], entry: Entry) {
+  require is_entry_of(lines, entry)
+  claim every line in entry.lines { not is_note(lines, line.number - 1) }
+
+  start = start_of(entry)
+  prove every at in start + 1..start + entry.lines.size { specimen_name(lines[at]) is none } by {
+    prove entry.lines[at - start].content is not :specimen(_)
+  }
+
+  prove every line in lines { specimen_name(line) is none or not is_comment(line) }
+}
+
+// An entry's notes and first line are the file's, byte for byte.
+pub proof fn entry_has_its_notes(lines: [List<u8>], entry: Entry) {
+  require begins_entry_of(lines, entry)
+  claim entry.notes.flat_map(note => note.bytes) + entry.lines[0].bytes
+    == noted_specimen_line(lines, start_of(entry))
+
+  first = notes_start(lines, start_of(entry))
+  prove every n in 0..=entry.notes.size {
+    entry.notes[..n].flat_map(note => note.bytes) == lines[first..first + n].flat_map(line => line)
+  }
 }
 
 pub spec fn are_in_order(entries: [Entry]) -> Bool {

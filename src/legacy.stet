@@ -91,6 +91,12 @@ pub fn parse(bytes: [u8]) -> File {
     }
   }
 
+  prove every entry in found {
+    every line in entry.lines { not layout.is_note(lines, line.number - 1) }
+  } by {
+    layout.entry_has_no_note(lines, entry)
+  }
+
   File { byte_order_mark: mark, preamble, specimens }
 }
 
@@ -137,6 +143,7 @@ fn read_entries(lines: [[u8]]) -> (List<Line>, List<Entry>) {
     line = Line { number: index + 1, bytes: written, content: parse_line(written) }
     edit above = if entries.is_empty() { preamble } else { entries[entries.size - 1].lines }
     if line.content is :specimen(name) {
+      proof finds_notes(lines, index - above.size, above)
       notes = above.split_off(notes_start(above))
       entries.push(Entry { name, notes, lines: [line] })
     } else {
@@ -153,6 +160,20 @@ fn notes_start(above: [Line]) -> Int {
   first = (above.find_last_where(line => line.content is not :comment) else -1) + 1
   is_heading = above[..first].all(line => line.content is :blank)
   if is_heading { above.size } else { first }
+}
+
+// The lines that were read since the last `specimen` line are enough to find the next one's notes.
+proof fn finds_notes(lines: [List<u8>], start: Int, above: [Line]) {
+  require start >= 0
+    and start + above.size <= lines.size
+    and layout.is_stretch_of(lines, start, above)
+  require start == 0 or (above.size > 0 and above[0].content is :specimen(_))
+  claim start + notes_start(above) == layout.notes_start(lines, start + above.size)
+
+  prove every at, line in above {
+    (line.content is :comment) == layout.is_comment(lines[start + at])
+      and (line.content is :blank) == layout.is_blank(lines[start + at])
+  }
 }
 
 fn group_by_name(take entries: List<Entry>) -> List<Specimen> {

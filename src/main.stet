@@ -32,7 +32,9 @@ fn convert_folder(folder: Path, out: Path) -> Report {
   claim before convert_files(_, given, _) {
     any io.list_names(listed) returned all {
       listed == folder
-        and given == all.filter(name => given.has(name))
+        and given.filter(name => not name.starts_with("."))
+          == all.filter(name => not name.starts_with("."))
+        and (every name in given { given.count_of(name) <= all.count_of(name) })
         and every name in all { given.has(name) or is_ignored(folder, name) returned true }
     }
   }
@@ -42,7 +44,19 @@ fn convert_folder(folder: Path, out: Path) -> Report {
     to == out and io.is_within(out, folder) returned false
   }
 
-  names = io.list_names(folder).filter(name => not is_ignored(folder, name))
+  found = io.list_names(folder)
+  var names = List<Text>()
+  for at, name in found {
+    invariant names.filter(each => not each.starts_with("."))
+      == found[..at].filter(each => not each.starts_with("."))
+    invariant every each: Text { names.count_of(each) <= found[..at].count_of(each) }
+    invariant every each in found[..at] {
+      names.has(each) or is_ignored(folder, each) returned true
+    }
+
+    if not is_ignored(folder, name) { names.push(name) }
+  }
+
   if names.is_empty() { fail error.other("LEGACY has no files in it") }
   if io.is_within(out, folder) { fail error.other("OUT has to be outside LEGACY") }
 

@@ -8,8 +8,14 @@ const single_bytes = ascii_set(" \t\n\r\u{c}\u{1a}")
 pub fn trim(line: [u8]) -> [u8] {
   claim result == layout.text_of(line)
 
-  var rest = trim_end(line).trim_start_chars(single_bytes)
+  text = trim_end(line)
+  proof skips_start(text)
+  var rest = text.trim_start_chars(single_bytes)
   while rest.strip_prefix(byte_order_mark) is some(after) {
+    invariant rest[layout.text_start(rest)..] == layout.text_of(line)
+    invariant rest.size == 0 or not single_bytes.has(rest[0])
+
+    proof skips_start(after)
     rest = after.trim_start_chars(single_bytes)
   }
 
@@ -19,10 +25,34 @@ pub fn trim(line: [u8]) -> [u8] {
 pub fn trim_end(line: [u8]) -> [u8] {
   claim result == line[..layout.text_end(line)]
 
+  proof skips_end(line)
   var rest = line.trim_end_chars(single_bytes)
   while rest.strip_suffix(byte_order_mark) is some(before) {
+    invariant rest[..layout.text_end(rest)] == line[..layout.text_end(line)]
+    invariant rest.size == 0 or not single_bytes.has(rest[rest.size - 1])
+
+    proof skips_end(before)
     rest = before.trim_end_chars(single_bytes)
   }
 
   rest
+}
+
+// Dropping a whole run of single bytes is the same as dropping them one at a time.
+proof fn skips_start(line: [u8]) {
+  decreases line.size
+
+  spec rest = line.trim_start_chars(single_bytes)
+  claim rest[layout.text_start(rest)..] == line[layout.text_start(line)..]
+
+  if line.size > 0 and single_bytes.has(line[0]) { skips_start(line[1..]) }
+}
+
+proof fn skips_end(line: [u8]) {
+  decreases line.size
+
+  spec rest = line.trim_end_chars(single_bytes)
+  claim rest[..layout.text_end(rest)] == line[..layout.text_end(line)]
+
+  if line.size > 0 and single_bytes.has(line[line.size - 1]) { skips_end(line[..line.size - 1]) }
 }
