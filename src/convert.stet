@@ -80,6 +80,7 @@ pub fn from_bytes(bytes: [u8]) -> Conversion {
     prove not rules.is_sound_line(specimen.entries[1].lines[0].content, specimen.entries[1], true)
   }
 
+  // Any specimen would keep its notes, and the one that a cut falls in is unsound.
   prove every specimen in parsed.specimens {
     rules.converted_specimen(specimen)
       .starts_with(layout.noted_specimen_line(lines, layout.first_use_of(specimen)))
@@ -99,6 +100,8 @@ pub fn from_bytes(bytes: [u8]) -> Conversion {
   }
 
   conversion = file(parsed)
+
+  // Those facts carry over, since each converted specimen comes from a sound one.
   spec sound = parsed.specimens.filter(specimen => rules.is_sound(specimen))
   prove every at, converted in conversion.converted {
     any specimen in parsed.specimens {

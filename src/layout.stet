@@ -219,8 +219,6 @@ pub proof fn entry_has_no_note(lines: [List<u8>], entry: Entry) {
   prove every at in start + 1..start + entry.lines.size { specimen_name(lines[at]) is none } by {
     prove entry.lines[at - start].content is not :specimen(_)
   }
-
-  prove every line in lines { specimen_name(line) is none or not is_comment(line) }
 }
 
 // An entry's notes and first line are the file's, byte for byte.

@@ -15,7 +15,6 @@ pub fn trim(line: [u8]) -> [u8] {
     invariant rest[layout.text_start(rest)..] == layout.text_of(line)
     invariant rest.size == 0 or not single_bytes.has(rest[0])
 
-    proof skips_start(after)
     rest = after.trim_start_chars(single_bytes)
   }
 
@@ -31,7 +30,6 @@ pub fn trim_end(line: [u8]) -> [u8] {
     invariant rest[..layout.text_end(rest)] == line[..layout.text_end(line)]
     invariant rest.size == 0 or not single_bytes.has(rest[rest.size - 1])
 
-    proof skips_end(before)
     rest = before.trim_end_chars(single_bytes)
   }
 

@@ -79,30 +79,17 @@ pub proof fn converted_specimen_keeps_its_notes(lines: [List<u8>], specimen: Spe
   layout.entry_has_its_notes(lines, entry)
   prove entry.lines == [entry.lines[0]] + entry.lines[1..]
   prove specimen.entries == [entry] + specimen.entries[1..]
-  prove converted_line(entry.lines[0], labels_in(entry)) == entry.lines[0].bytes
-  prove entry.lines
-    .flat_map(line => converted_line(line, labels_in(entry)))
-    .starts_with(entry.lines[0].bytes)
-  prove converted_entry(entry)
-    .starts_with(layout.noted_specimen_line(lines, layout.start_of(entry)))
-  prove converted_specimen(specimen).starts_with(converted_entry(entry))
 }
 
-// The file's last entry has its last line, whose mask can't be read.
 pub proof fn cut_entry_is_unsound(lines: [List<u8>], entry: Entry) {
   require layout.is_entry_of(lines, entry) and layout.ends_in_short_mask(lines)
   require not layout.has_any_specimen(lines[layout.start_of(entry) + 1..])
   claim not is_sound_entry(entry, false) and not is_sound_entry(entry, true)
 
-  prove every at in layout.start_of(entry) + 1..lines.size {
-    layout.specimen_name(lines[at]) is none
-  }
-
+  // The file's last entry has its last line, whose mask can't be read.
   prove layout.start_of(entry) + entry.lines.size == lines.size
 
   last = entry.lines[entry.lines.size - 1]
-  prove last.bytes == lines[lines.size - 1]
-  prove layout.text_end(last.bytes) == last.bytes.size
   prove last.content is :unknown or (last.content is :fit(fit) and fit.mask is not :bits(_))
 }
 
