@@ -1,15 +1,12 @@
 # Notes
 
 ## Open questions about the spec
-1. **What do the lab's files really look like?** SPEC.md gives neither layout, and no sample came
-   with it, so both are this program's own. Compare them with a real file before relying on them.
-2. **Which bit is the first step?** Taken to be the lowest, so mask `1` is the first step listed.
-3. **What becomes of a specimen with both good and bad fits?** It may appear only once, so all of it
-   is left out of the converted file, and the report lists each of its bad fits.
-4. **Is a name in two files one specimen?** Taken to be two, as labs reuse names such as `1a` from
-   site to site. Within one file, a repeated name is one specimen, and is reported.
-9. **Can a step's name have a colon in it?** Taken to be no, so `step AF:10` and `step AF:20` are both
-   named `AF`, and a range over them reads `AF #1 through AF #2`.
+- **Should a hidden link that leaves the folder stop the run, as other such links do?** The program
+  may not look outside the folder, so it can't tell one from a broken link, and ignores both. If it
+  leads to a legacy file, that file's specimens aren't converted or reported.
+- **Should a step's name be allowed to end in an invisible mark,** as in `step NRM‹1a›: 351.2`? It is,
+  since that mark is inside its line. But the name can end a converted fit's line, where a tool that
+  ignores such marks would read it as `NRM`, which might be another step.
 
 ## Rules that must always hold
 1. A converted fit uses just the steps that I chose: its ranges give back the same mask.
@@ -25,6 +22,11 @@
 7. If my file is cut off inside a mask of up to 32 digits, that fit is never converted.
 
 ## Other rules that a user would notice
+- The layout is the one in README.md, and a mask's lowest bit is the first step.
+- One bad fit keeps its whole specimen out, and the report lists each of its bad fits.
+- A name in two files is two specimens. Within one file, a repeated name is one, and is reported.
+- A misspelled `specimen` line starts no specimen, and rejects the one above it.
+- A step's name ends at its first colon.
 - A line or plane fit of just one step is accepted. Whether a fit is good science isn't judged.
 - A specimen may have no fits, or more than 128 steps, though a mask reaches only the first 128.
 - All of a file's specimens that have no name are reported together, and are counted as one.

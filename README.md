@@ -24,8 +24,8 @@ couldn't be finished. If only its last message can't be printed, the folder is w
 101, or 141 for a closed pipe.
 
 It needs about six times as much memory as its largest file, or more if the lines are short: 13 times
-for steps with no measurements, and 27 for a table of numbers. Every file is read whole, so keep
-very large ones that aren't legacy files out of the folder.
+for steps with no measurements, and 27 for a table of numbers. Every file is read whole, even a
+hidden one, so keep very large ones that aren't legacy files out of the folder.
 
 ## The files
 
@@ -48,46 +48,65 @@ copied byte for byte. If two steps share a name, a range calls the second one `2
 A specimen is rejected whole if a line fit has gaps, if a mask is empty, isn't valid or goes beyond
 the last step, or if one of its lines can't be understood. The report gives every reason.
 
-It's also rejected if the file's very last byte is a digit of its mask, and that mask has fewer than
-32 digits, since the file may have been cut off. If the file is whole, end its last line.
+It's also rejected if the file's very last byte is a digit of a mask, and that mask has fewer than
+32 digits, since the file may have been cut off. If it's whole, add a line ending after the mask.
 
-An unbroken run of comments directly above a `specimen` line is that specimen's notes, and is copied
-or left out with it. But a run with nothing but blank lines above it is the file's heading, and is
-copied even if the first specimen is rejected. Other comments, and blank lines, go with the specimen
-above them, or are copied if there's none. So leave no blank line between a note and its specimen.
+A file whose name begins with a dot is converted like any other if it has a `specimen` line. Anything
+else with such a name, such as `.DS_Store` or `.git`, is ignored.
+
+## Limits
+
+- **No real lab file has been tried.** Compare the layout above with one of yours.
+- **Only the comments directly above a `specimen` line go with that specimen.** An unbroken run of
+  them is its notes, and is copied or left out with it. But a run with nothing but blank lines above
+  it is the file's heading, and is copied even if the first specimen is rejected. Other comments, and
+  blank lines, go with the specimen above them, or are copied if there's none.
+- **A cut outside a mask can go unnoticed.** A file that's cut between two lines, say, just seems to
+  have fewer of them. So can a cut after the 32nd digit of a longer mask, or one that a line ending
+  or an end-of-file byte was later added to.
+- **A misspelled `specimen` line starts no specimen, and rejects the one above it.** The report
+  quotes the line under that one, and doesn't count it.
+- **A step's name ends at its first colon.** `step AF:10` and `step AF:20` are both named `AF`, so a
+  range over them reads `AF #1 through AF #2`.
 
 ## What's proved, and what's tested
 
 Proved, for every file, of a run that finishes:
-- **Reading.** Each line is read as the table above says, and belongs to the `specimen` line above
-  it. A mask is the value of all of its digits, and is refused exactly when it isn't a hex number of
-  at most 128 bits, so it's never trimmed.
-- **Fits.** A line fit is accepted exactly when its set bits are one consecutive run within its own
-  specimen's steps. A plane fit is accepted exactly when it has a set bit, and none beyond them.
+- **Reading.** Each line is read as the table above says, whatever spaces and marks are at its ends.
+  A note belongs to the `specimen` line below it, and any other line to the one above. A mask is the
+  value of all of its digits, so it's never trimmed. It's unreadable exactly when it isn't a hex
+  number of at most 128 bits, or the file ends in it and it has fewer than 32 digits.
+- **Fits.** Of those with a readable mask, a line fit is accepted exactly when its set bits are one
+  consecutive run within its own specimen's steps, and a plane fit exactly when it has a set bit,
+  and none beyond them. If the file ends in a short mask, its last specimen is never converted.
 - **Specimens.** One is converted exactly when all of its fits are accepted, its other lines are
   sound, and it has a name that the file uses once. Each name on a `specimen` line is either
   converted or rejected, just once.
-- **The converted file** has the opening comments and then each converted specimen, in order.
-  Nothing in a specimen changes but what follows a fit's colon.
+- **The converted file** has the opening comments and then each converted specimen, in order, with
+  its own notes directly above it, and no rejected specimen's. Nothing in a specimen changes but
+  what follows a fit's colon.
 - **The round trip.** In a converted specimen, no two steps have the same label, and reading a fit's
   ranges by those labels gives back just the steps of its mask.
 - **The report** gets one section for each rejected specimen, which names it and lists each of its
   faulty lines and no others. For a line fit with gaps, it names exactly the missing steps. Specimens
   or steps with different names are never written the same way, whatever their encoding.
-- **The folder.** Each file that isn't hidden is either reported as skipped, or is read, added to the
-  report and, if any of its specimens converted, handed over to be saved. The exit code is 1 if the
-  report has anything that was left out, and otherwise 0.
+- **The folder.** A name is only ignored if it begins with a dot, and was either found not to be an
+  ordinary file, or was read and has no `specimen` line. Each other file is either reported as
+  skipped, or is read, added to the report and, if any of its specimens converted, handed over to be
+  saved. The exit code is 1 if the report has anything that was left out, and otherwise 0.
 
 The proofs take the meaning of a legacy file from [src/layout.stet](src/layout.stet), of a sound
 specimen from [src/rules.stet](src/rules.stet), and of written ranges from
 [src/read_back.stet](src/read_back.stet). They can't show that a lab's files follow that layout.
 
-Where the proofs stop, these are only tested. Generated folders, with odd names, repeats, line
-endings and encodings, go through the whole command and are compared with a model.
+Where the proofs stop, these are only tested. Generated folders, with odd names, repeats,
+comments, marks, line endings and encodings, go through the whole command and are compared with a
+model.
 - Which reason the report gives for a fault other than a gap, the rest of its wording, its summary
   line, file names that aren't ASCII, and which characters it shows as codes such as `‹b0›`.
 - That the right path is read, that only folders and special files are skipped unread, that one
   report gathers all of the files, and that the bytes handed over reach the disk.
+- Which hidden names are ordinary files, and that those with no specimen are left out of the report.
 - The legacy files are unchanged. The new folder appears whole or not at all, despite a kill, a power
   cut, a failing disk or a second run at the same time.
 - That a run finishes without a crash, even on damaged input. 21,000 specimens in 80 MB take about a
