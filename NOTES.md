@@ -1,12 +1,9 @@
 # Notes
 
 ## Open questions about the spec
-- **Should a hidden link that leaves the folder stop the run, as other such links do?** The program
-  may not look outside the folder, so it can't tell one from a broken link, and ignores both. If it
-  leads to a legacy file, that file's specimens aren't converted or reported.
-- **Should a step's name be allowed to end in an invisible mark,** as in `step NRM‹1a›: 351.2`? It is,
-  since that mark is inside its line. But the name can end a converted fit's line, where a tool that
-  ignores such marks would read it as `NRM`, which might be another step.
+- **Does a `specimen` line in a decisions file still count below the next `file` line?** It doesn't,
+  so a fit's line that follows a `file` line directly is a mistake. Two files can share a specimen's
+  name, and a guess could put a decision on the wrong fit.
 
 ## Rules that must always hold
 1. A converted fit uses just the steps that I chose: its ranges give back the same mask.
@@ -20,21 +17,31 @@
 6. A comment directly above a specimen, other than the heading, is in the converted file exactly when
    that specimen is, and still directly above it.
 7. If my file is cut off inside a mask of up to 32 digits, that fit is never converted.
+8. A converted specimen's fit differs from its mask, or is dropped, only where I decided so for that
+   very fit. If replaced, it has exactly the steps that I named. Either way, its old line is in the
+   converted file.
+9. Giving a run's decisions.txt back unedited, for the same legacy folder, gives the same converted
+   files and report.
+
+Rules 1, 2, 3 and 7 yield to my decision, for that fit alone. The steps that I name for a line fit
+still have to be consecutive.
 
 ## Other rules that a user would notice
 - The layout is the one in README.md, and a mask's lowest bit is the first step.
-- One bad fit keeps its whole specimen out, and the report lists each of its bad fits.
+- One bad fit keeps its whole specimen out until I decide it, and the report lists each of its bad
+  fits that's undecided.
 - A name in two files is two specimens. Within one file, a repeated name is one, and is reported.
 - A misspelled `specimen` line starts no specimen, and rejects the one above it.
-- A step's name ends at its first colon.
+- A step's name ends at its first colon. If it ends in 0x1A or a byte-order mark, it rejects its
+  specimen, and the report says why.
 - A line or plane fit of just one step is accepted. Whether a fit is good science isn't judged.
 - A specimen may have no fits, or more than 128 steps, though a mask reaches only the first 128.
 - All of a file's specimens that have no name are reported together, and are counted as one.
 - A fit's mask counts all of its specimen's steps, even those that are listed below the fit.
 - Keywords are in lower case. Names are compared byte for byte, without the spaces around them.
 - Lines may end in LF, CR LF or CR, and any encoding that extends ASCII is kept.
-- Inside a line, 0x1A and a byte-order mark are bytes like any other. The mark that opens a file
-  opens its converted file too, even if the first specimen is rejected.
+- Elsewhere inside a line, 0x1A and a byte-order mark are bytes like any other. The mark that opens a
+  file opens its converted file too, even if the first specimen is rejected.
 - The report is UTF-8. Bytes that aren't, invisible characters and the brackets `‹` and `›` are shown
   as a hex code for each byte, as in `100 ‹b0›C`. In a quoted line, a tab is shown as a space.
 - Before the first specimen, a line that isn't blank or a comment is reported and left out.
@@ -48,3 +55,14 @@
 - The output folder has to be new or empty, in a folder that exists, and can't be named as `.`.
   An empty one is replaced, so it can lose permissions that were set for sharing it with a group.
 - A converted file has no masks, so if it's converted again, its fits are reported and not misread.
+- In a decisions file, a file or a specimen may be named more than once, and its fits' lines add up.
+  A `file` or `specimen` line needs a name, but one with no fit's line below it needn't match anything.
+- An `undecided` line needs a fit to go to, as any other does, and so counts among the lines for fits
+  that share a kind and name. If those lines are too few, each is a mistake. If they're too many, the
+  extra ones are.
+- A range in a decision may begin and end at the same step. A step whose name is shared needs its
+  number, as in `20 mT #2`, and any other can't have one.
+- The worksheet gives my steps in the usual form, and doesn't keep my comments. Its names, and the
+  steps in its comments, are in their legacy file's encoding. Faults are worded as in the report.
+- A file's name can't be written on a `file` line if it has a line ending in it, begins or ends with
+  a space, or ends in a mark. If only such files have rejected fits, there's no worksheet.
