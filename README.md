@@ -34,7 +34,7 @@ hidden one, so keep very large ones that aren't legacy files out of the folder.
 | Line | Meaning |
 |-|-|
 | `specimen NAME` | Starts a specimen. |
-| `step NAME` or `step NAME: MEASUREMENTS` | Its next step. The name can't have `;`, `#` or the word `through` in it. |
+| `step NAME` or `step NAME: MEASUREMENTS` | Its next step. The name can't have `;`, `#` or the word `through` in it, or end in one of the two marks below. |
 | `line NAME: mask HEX` | A line fit. The mask's lowest bit is the first step. Leading zeros and `0x` are optional. |
 | `plane NAME: mask HEX` | A plane fit, which may skip steps. |
 | `# TEXT` | A comment. |
@@ -66,6 +66,8 @@ else with such a name, such as `.DS_Store` or `.git`, is ignored.
   or an end-of-file byte was later added to.
 - **A misspelled `specimen` line starts no specimen, and rejects the one above it.** The report
   quotes the line under that one, and doesn't count it.
+- **A hidden link that leaves the folder is ignored,** even if it leads to a legacy file, whose
+  specimens are then neither converted nor reported. Put a copy of that file in the folder.
 - **A step's name ends at its first colon.** `step AF:10` and `step AF:20` are both named `AF`, so a
   range over them reads `AF #1 through AF #2`.
 

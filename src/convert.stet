@@ -12,6 +12,7 @@ pub type Reason =
   | unnamed_specimen
   | repeated_specimen(first_line: Int)
   | unusable_step_name
+  | step_name_ends_in_mark
   | invalid_mask(Fit)
   | cut_off_mask(Fit)
   | no_steps(Fit)
@@ -238,7 +239,7 @@ fn rewrite_entry(entry: Entry, first_use: Int?, edit bytes: List<u8>) -> List<Pr
       :unknown => [:unknown_line]
       :specimen(name) if name.is_empty() => [:unnamed_specimen]
       :specimen(_) => if first_use is some(number) { [:repeated_specimen(number)] } else { [] }
-      :step(name) => if step_names.is_usable(name) { [] } else { [:unusable_step_name] }
+      :step(name) => step_faults(name)
       :fit(fit) => match fit_ranges(fit, labels) {
         :ranges(text) => {
           bytes.extend(with_ranges(line.bytes, text))
@@ -259,6 +260,13 @@ fn rewrite_entry(entry: Entry, first_use: Int?, edit bytes: List<u8>) -> List<Pr
   }
 
   problems
+}
+
+fn step_faults(name: [u8]) -> List<Reason> {
+  var reasons = List<Reason>()
+  if not step_names.is_usable(name) { reasons.push(:unusable_step_name) }
+  if padding.ends_in_mark(name) { reasons.push(:step_name_ends_in_mark) }
+  reasons
 }
 
 fn step_labels(entry: Entry) -> List<Label> {

@@ -43,6 +43,15 @@ test "every problem of a specimen is found" {
   expect contents(text) is none
 }
 
+test "a step's name can't end in a mark, though its line can" {
+  mark = each("\u{1a}", "\u{feff}")
+  expect problems("specimen A\nstep NRM{mark}{each("", " ")}: 1\n")
+    is [(2, :step_name_ends_in_mark)]
+  expect problems("specimen A\nstep #{mark}: 1\n")
+    is [(2, :unusable_step_name), (2, :step_name_ends_in_mark)]
+  expect problems("specimen A\nstep NRM{mark}\nstep {mark}N{mark}RM: 1{mark}\n").is_empty()
+}
+
 test "a specimen needs a name of its own" {
   expect problems("specimen\nspecimen\n") is [(1, :unnamed_specimen), (2, :unnamed_specimen)]
   text = "specimen A\n{steps}specimen A\nline L: mask 1\n"

@@ -14,7 +14,7 @@ const line_endings: List<Text> = ["\n", "\r\n", "\r"]
 const mark = "\u{feff}"
 const pads: List<Text> = ["", " \t", "\u{1a}", "", mark, " \u{1a}{mark}\t{mark}{mark}\u{1a}"]
 
-type Extra = unknown_line | unusable_step | wide_mask
+type Extra = unknown_line | unusable_step | marked_step | wide_mask
 type Encoding = utf8 | utf8_with_mark | latin1
 type Steps = List<u8> where it.size <= 8
 type Filler = comment | blank
@@ -153,6 +153,9 @@ fn Extra.row(self) -> Row {
       text = "step 5 through 6"
       copied(text, ["\"{text}\" needs a name with no \";\", \"#\" or \"through\" in it"])
     }
+    :marked_step => copied("step AF\u{1a}: 1", [
+      "\"step AF‹1a›: 1\" has a name that ends in an invisible mark, which a range would lose",
+    ])
     :wide_mask => {
       text = "plane W: mask 1{"0".repeat(31)}1"
       copied(text, ["plane fit \"W\" has no hex mask of at most 128 bits, in \"{text}\""])
@@ -172,6 +175,7 @@ fn Block.rows(self, first_use: Int?) -> List<Row> {
 
   var labels = @labels()
   if @extra is some(:unusable_step) { labels.push("5 through 6") }
+  if @extra is some(:marked_step) { labels.push("AF‹1a›") }
   steps = @steps.map(step => copied("step {pick(step_names, step)}: 351.2 54.1 12:30"))
   fits = @fits.map(fit => fit.row(labels))
   var rows: List<Row> = [copied("specimen {name}", faults)]

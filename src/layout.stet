@@ -34,6 +34,10 @@ pub spec fn file_lines(bytes: [u8]) -> List<List<u8>> {
 // At either end of a line, a DOS end-of-file byte and a byte-order mark count as spaces do.
 spec fn is_padding(byte: u8) -> Bool { byte is ' ' | '\t' | '\n' | '\r' | 0x0c | 0x1a }
 
+pub spec fn ends_in_mark(name: [u8]) -> Bool {
+  name.ends_with([0x1a]) or name.ends_with([0xef, 0xbb, 0xbf])
+}
+
 // Where the padding at the end of a line begins.
 pub spec fn text_end(line: [u8]) -> Int {
   decreases line.size

@@ -36,6 +36,13 @@ pub fn trim_end(line: [u8]) -> [u8] {
   rest
 }
 
+// True of a name that would lose its last bytes if it ended a line, though it has no space there.
+pub fn ends_in_mark(name: [u8]) -> Bool {
+  claim result == layout.ends_in_mark(name)
+
+  name.ends_with("\u{1a}") or name.ends_with(byte_order_mark)
+}
+
 // Dropping a whole run of single bytes is the same as dropping them one at a time.
 proof fn skips_start(line: [u8]) {
   decreases line.size

@@ -113,6 +113,8 @@ fn describe(problem: Problem) -> Text {
     :unnamed_specimen => "the specimen has no name"
     :repeated_specimen(first_line) => "this name was already used on line {first_line}"
     :unusable_step_name => "{quoted} needs a name with no \";\", \"#\" or \"through\" in it"
+    :step_name_ends_in_mark =>
+      "{quoted} has a name that ends in an invisible mark, which a range would lose"
     :invalid_mask(fit) => "{title(fit)} has no hex mask of at most 128 bits, in {quoted}"
     :cut_off_mask(fit) =>
       "{title(fit)} may be cut off: the file ends in its mask, which has fewer than 32 digits"

@@ -101,6 +101,14 @@ test "a line that's refused for something invisible doesn't look sound in the re
   expect not report.text().contains(hidden)
 }
 
+test "a step's name that ends in a mark is shown with it" {
+  expect report_on("specimen A\nstep NRM\u{1a}: 350.9\n")
+    .text()
+    .ends_with(
+      "  line 2: \"step NRM‹1a›: 350.9\" has a name that ends in an invisible mark, which a range would lose\n"
+    )
+}
+
 test "a quoted line's tabs are shown as spaces" {
   expect report_on("specimen A\nNRM\t351.2\n").text().contains("line 2: \"NRM 351.2\" isn't")
 }

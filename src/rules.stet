@@ -36,7 +36,7 @@ pub spec fn is_sound_line(content: Content, entry: Entry, is_repeat: Bool) -> Bo
     :blank | :comment => true
     :unknown => false
     :specimen(name) => name.size > 0 and not is_repeat
-    :step(name) => step_names.is_plain_name(name)
+    :step(name) => step_names.is_plain_name(name) and not layout.ends_in_mark(name)
     :fit(fit) => is_sound_fit(fit, names_in(entry).size)
   }
 }
