@@ -1,4 +1,5 @@
 // Rewrites each specimen of a legacy file, or finds all that's wrong with it.
+import u128 { U128 }
 import ./fits
 import ./layout
 import ./legacy { Entry, Fit, Line, Specimen }
@@ -19,8 +20,13 @@ pub type Reason =
   | gaps(Fit, missing: List<Label>)
   | overreach(Fit, step_number: Int, step_count: Int)
 
+pub type Decision = drop | steps(U128)
+
+// What the user has decided for a file's fits, by the numbers of their lines.
+pub type Decided = Map<Int, Decision>
+
 pub data Problem { line: Line, reason: Reason }
-pub data Converted { name: [u8], bytes: List<u8> }
+pub data Converted { name: [u8], bytes: List<u8>, decided_count: Int }
 pub data Rejected { name: [u8], problems: List<Problem> }
 
 pub data Conversion {
@@ -76,48 +82,48 @@ pub fn from_bytes(bytes: [u8]) -> Conversion {
 
   // A repeated name gives a second entry, whose first line is a fault.
   prove every specimen in parsed.specimens {
-    if layout.repeats_specimen(lines, specimen.name) { not rules.is_sound(specimen) }
+    if layout.repeats_specimen(lines, specimen.name) { not rules.is_sound(specimen, Map()) }
   } by {
-    prove not rules.is_sound_line(specimen.entries[1].lines[0].content, specimen.entries[1], true)
+    prove not rules.is_sound_line(specimen.entries[1].lines[0], specimen.entries[1], true, Map())
   }
 
   // Any specimen would keep its notes, and the one that a cut falls in is unsound.
   prove every specimen in parsed.specimens {
-    rules.converted_specimen(specimen)
+    rules.converted_specimen(specimen, Map())
       .starts_with(layout.noted_specimen_line(lines, layout.first_use_of(specimen)))
   } by {
-    rules.converted_specimen_keeps_its_notes(lines, specimen)
+    rules.converted_specimen_keeps_its_notes(lines, specimen, Map())
   }
 
   prove every specimen in parsed.specimens {
     every entry in specimen.entries {
       if layout.ends_in_short_mask(lines)
           and not layout.has_any_specimen(lines[layout.start_of(entry) + 1..]) {
-        not rules.is_sound(specimen)
+        not rules.is_sound(specimen, Map())
       }
     }
   } by {
-    rules.cut_entry_is_unsound(lines, entry)
+    rules.cut_entry_is_unsound(lines, entry, Map())
   }
 
   conversion = file(parsed)
 
   // Those facts carry over, since each converted specimen comes from a sound one.
-  spec sound = parsed.specimens.filter(specimen => rules.is_sound(specimen))
+  spec sound = parsed.specimens.filter(specimen => rules.is_sound(specimen, Map()))
   prove every at, converted in conversion.converted {
     any specimen in parsed.specimens {
       specimen.name == converted.name
-        and rules.is_sound(specimen)
-        and converted.bytes == rules.converted_specimen(specimen)
+        and rules.is_sound(specimen, Map())
+        and converted.bytes == rules.converted_specimen(specimen, Map())
     }
   } by {
-    prove parsed.specimens.has(sound[at]) and rules.is_sound(sound[at])
+    prove parsed.specimens.has(sound[at]) and rules.is_sound(sound[at], Map())
   }
 
   conversion
 }
 
-pub fn file(file: legacy.File) -> Conversion {
+pub fn file(file: legacy.File, decided: Decided = Map()) -> Conversion {
   // Each specimen goes to one side, and only once.
   claim every name: [u8] {
     result.converted.count(specimen => specimen.name == name)
@@ -129,15 +135,17 @@ pub fn file(file: legacy.File) -> Conversion {
   claim every specimen in result.rejected { not specimen.problems.is_empty() }
 
   // A specimen is converted exactly when all of its lines are sound, and the file's order is kept.
-  spec sound = file.specimens.filter(specimen => rules.is_sound(specimen))
-  spec unsound = file.specimens.filter(specimen => not rules.is_sound(specimen))
+  spec sound = file.specimens.filter(specimen => rules.is_sound(specimen, decided))
+  spec unsound = file.specimens.filter(specimen => not rules.is_sound(specimen, decided))
   claim result.converted.size == sound.size and result.rejected.size == unsound.size
   claim every at, specimen in result.converted {
-    specimen.name == sound[at].name and specimen.bytes == rules.converted_specimen(sound[at])
+    specimen.name == sound[at].name
+      and specimen.bytes == rules.converted_specimen(sound[at], decided)
   }
 
   claim every at, specimen in result.rejected {
-    specimen.name == unsound[at].name and rules.are_problems_of(specimen.problems, unsound[at])
+    specimen.name == unsound[at].name
+      and rules.are_problems_of(specimen.problems, unsound[at], decided)
   }
 
   // The preamble's comments and blank lines are kept, and each of its other lines is a problem.
@@ -158,17 +166,20 @@ pub fn file(file: legacy.File) -> Conversion {
 
   var converted = List<Converted>(), rejected = List<Rejected>()
   for done, specimen in file.specimens {
-    spec good = file.specimens[..done].filter(each => rules.is_sound(each))
-    spec bad = file.specimens[..done].filter(each => not rules.is_sound(each))
+    spec good = file.specimens[..done].filter(each => rules.is_sound(each, decided))
+    spec bad = file.specimens[..done].filter(each => not rules.is_sound(each, decided))
 
     invariant converted.size == good.size and rejected.size == bad.size
     invariant every at, each in rejected {
-      each.name == bad[at].name and rules.are_problems_of(each.problems, bad[at])
+      each.name == bad[at].name and rules.are_problems_of(each.problems, bad[at], decided)
     }
 
-    (bytes, problems) = rewrite_specimen(specimen)
+    (bytes, problems) = rewrite_specimen(specimen, decided)
     if problems.is_empty() {
-      converted.push(Converted { name: specimen.name, bytes })
+      decided_count = specimen.entries[0].lines.count(
+        line => line.content is :fit(_) and decided.has(line.number)
+      )
+      converted.push(Converted { name: specimen.name, bytes, decided_count })
     } else {
       rejected.push(Rejected { name: specimen.name, problems })
     }
@@ -191,15 +202,17 @@ pub fn Conversion.contents(self) -> List<u8>? {
 }
 
 // The bytes are only complete if there are no problems.
-fn rewrite_specimen(specimen: Specimen) -> (List<u8>, List<Problem>) {
-  claim result.1.is_empty() == rules.is_sound(specimen)
-  claim rules.are_problems_of(result.1, specimen)
-  claim if rules.is_sound(specimen) { result.0 == rules.converted_specimen(specimen) }
+fn rewrite_specimen(specimen: Specimen, decided: Decided) -> (List<u8>, List<Problem>) {
+  claim result.1.is_empty() == rules.is_sound(specimen, decided)
+  claim rules.are_problems_of(result.1, specimen, decided)
+  claim if rules.is_sound(specimen, decided) {
+    result.0 == rules.converted_specimen(specimen, decided)
+  }
 
   var bytes = List<u8>(), problems = List<Problem>()
   for index, entry in specimen.entries {
     first_use: Int? = if index > 0 { specimen.entries[0].lines[0].number } else { none }
-    problems.append(rewrite_entry(entry, first_use, edit bytes))
+    problems.append(rewrite_entry(entry, first_use, decided, edit bytes))
   }
 
   (bytes, problems)
@@ -207,30 +220,37 @@ fn rewrite_specimen(specimen: Specimen) -> (List<u8>, List<Problem>) {
 
 // Adds the entry's lines to `bytes`, and returns its problems. `first_use` is the line where an
 // earlier entry had the same name.
-fn rewrite_entry(entry: Entry, first_use: Int?, edit bytes: List<u8>) -> List<Problem> {
+fn rewrite_entry(
+  entry: Entry,
+  first_use: Int?,
+  decided: Decided,
+  edit bytes: List<u8>,
+) -> List<Problem> {
   spec is_repeat = first_use is not none
-  claim if rules.is_sound_entry(entry, is_repeat) {
-    bytes == old bytes + rules.converted_entry(entry)
+  claim if rules.is_sound_entry(entry, is_repeat, decided) {
+    bytes == old bytes + rules.converted_entry(entry, decided)
   }
 
-  claim rules.covers_entry(result, entry, is_repeat)
-  claim every problem in result { rules.is_fault_of(problem, entry, is_repeat) }
+  claim rules.covers_entry(result, entry, is_repeat, decided)
+  claim every problem in result { rules.is_fault_of(problem, entry, is_repeat, decided) }
 
   for note in entry.notes { bytes.extend(note.bytes) }
 
   labels = step_labels(entry)
+  ending = legacy.ending_of(entry.lines[0].bytes)
   var problems = List<Problem>()
   for at, line in entry.lines {
-    invariant if rules.is_sound_entry(entry, is_repeat) {
+    invariant if rules.is_sound_entry(entry, is_repeat, decided) {
       bytes
         == old bytes
           + entry.notes.flat_map(note => note.bytes)
-          + entry.lines[..at].flat_map(done => rules.converted_line(done, rules.labels_in(entry)))
+          + entry.lines[..at].flat_map(done => rules.converted_line(done, entry, decided))
     }
 
     invariant every done in entry.lines[..at] {
-      rules.is_sound_line(done.content, entry, is_repeat) or any problem in problems {
-        problem.line == done and rules.is_owed_reason(problem.reason, done.content, labels)
+      rules.is_sound_line(done, entry, is_repeat, decided) or any problem in problems {
+        problem.line == done
+          and rules.is_owed_reason(problem.reason, rules.as_decided(done, decided), labels)
       }
     }
 
@@ -240,17 +260,20 @@ fn rewrite_entry(entry: Entry, first_use: Int?, edit bytes: List<u8>) -> List<Pr
       :specimen(name) if name.is_empty() => [:unnamed_specimen]
       :specimen(_) => if first_use is some(number) { [:repeated_specimen(number)] } else { [] }
       :step(name) => step_faults(name)
-      :fit(fit) => match fit_ranges(fit, labels) {
-        :ranges(text) => {
-          bytes.extend(with_ranges(line.bytes, text))
+      :fit(fit) => match rewrite_fit(line, fit, decided.get(line.number), labels, ending) {
+        :written(text) => {
+          bytes.extend(text)
           continue
         }
         :refused(reasons) => reasons
       }
     }
 
-    prove reasons.is_empty() == rules.is_sound_line(line.content, entry, is_repeat)
-    prove if reasons.size > 0 { rules.is_owed_reason(reasons[0], line.content, labels) }
+    prove reasons.is_empty() == rules.is_sound_line(line, entry, is_repeat, decided)
+    prove if reasons.size > 0 {
+      rules.is_owed_reason(reasons[0], rules.as_decided(line, decided), labels)
+    }
+
     bytes.extend(line.bytes)
     spec before = problems
     problems.append(reasons.map(reason => Problem { line, reason }))
@@ -279,7 +302,33 @@ fn step_labels(entry: Entry) -> List<Label> {
   }))
 }
 
-type FitOutcome = ranges(List<u8>) | refused(List<Reason>)
+type FitOutcome = written(List<u8>) | refused(List<Reason>)
+
+// Writes the lines that take the place of a fit's. Those that are new get `ending`.
+fn rewrite_fit(
+  line: Line,
+  fit: Fit,
+  decision: Decision?,
+  labels: [Label],
+  ending: [u8],
+) -> FitOutcome {
+  from fit
+
+  (above, chosen) = match decision {
+    none => (List<u8>(), fit)
+    some(:steps(mask)) =>
+      (concat(["# was: ", padding.trim(line.bytes), ending]), Fit { ..fit, mask: :bits(mask) })
+
+    // The blank line keeps this comment from becoming the next specimen's note.
+    some(:drop) =>
+      return :written(concat(["# dropped: ", padding.trim(line.bytes), ending, ending]))
+  }
+
+  match fit_ranges(chosen, labels) {
+    :written(ranges) => :written(above + with_ranges(line.bytes, ranges))
+    :refused(reasons) => :refused(reasons)
+  }
+}
 
 fn fit_ranges(fit: Fit, labels: [Label]) -> FitOutcome {
   from fit
@@ -287,8 +336,8 @@ fn fit_ranges(fit: Fit, labels: [Label]) -> FitOutcome {
   // A refusal with no reason would let the fit through with its mask.
   claim if result is :refused(reasons) { not reasons.is_empty() }
 
-  claim (result is :ranges(_)) == rules.is_sound_fit(fit, labels.size)
-  claim if result is :ranges(text) { text == rules.ranges_of(fit, labels) }
+  claim (result is :written(_)) == rules.is_sound_fit(fit, labels.size)
+  claim if result is :written(text) { text == rules.ranges_of(fit, labels) }
   claim if result is :refused(reasons) { rules.is_owed_reason(reasons[0], :fit(fit), labels) }
 
   mask = match fit.mask {
@@ -298,7 +347,7 @@ fn fit_ranges(fit: Fit, labels: [Label]) -> FitOutcome {
   }
 
   match fits.judge(fit.kind, mask, labels.size) {
-    :accepted(ranges) => :ranges(step_names.ranges_text(ranges, labels))
+    :accepted(ranges) => :written(step_names.ranges_text(ranges, labels))
     :no_steps => :refused([:no_steps(fit)])
     :rejected(faults) => {
       var reasons = List<Reason>()
@@ -315,5 +364,6 @@ fn fit_ranges(fit: Fit, labels: [Label]) -> FitOutcome {
 // Replaces what follows the colon of a fit's line, and keeps the padding at both ends. The word
 // "steps" stops a second run from reading a step named "20" as a mask.
 fn with_ranges(line: [u8], ranges: [u8]) -> List<u8> {
-  concat([line.cut(':').0, ": steps ", ranges, line[padding.trim_end(line).size..]])
+  text = padding.trim_end(line)  // A fit that's been decided may have no colon.
+  concat([text.cut(':').0, ": steps ", ranges, line[text.size..]])
 }

@@ -96,3 +96,30 @@ test "a repeated name is reported by its specimen lines, and takes its notes wit
   expect problems(text) is [(5, :repeated_specimen(3))]
   expect contents(text) == concat(["specimen B\nspecimen C\n"])
 }
+
+fn decided_contents(text: [u8], decisions: [(Int, Decision)]) -> List<u8>? {
+  file(legacy.parse(text), Map.of_pairs(decisions)).contents()
+}
+
+const first_two: Decision = :steps(U128 { low: 3 })
+
+test "a replaced fit keeps its padding and ending, below a comment that ends as its specimen's line" {
+  (end, own) = (each("\n", "\r\n", "\r"), each("\n", "\r\n", "\r", "", " \u{1a}"))
+  start = "specimen A \u{1a}{end}{steps}"
+  expect decided_contents("{start}\u{feff} line L : mask 5{own}", [(6, first_two)])
+    == concat(["{start}# was: line L : mask 5{end}\u{feff} line L : steps NRM through 10 mT{own}"])
+}
+
+test "a replaced fit gets the colon that it lacked" {
+  expect decided_contents("specimen A\n{steps}line L \n", [(6, first_two)])
+    == concat(["specimen A\n{steps}# was: line L\nline L: steps NRM through 10 mT \n"])
+}
+
+test "a dropped fit doesn't become the next specimen's note" {
+  end = each("\n", "\r\n", "\r")
+  below = "# on B\nspecimen B\n"
+  converted = decided_contents("specimen A{end} line L: mask 5\u{1a}\n{below}", [(2, :drop)])
+    else panic("it converts")
+  expect converted == concat(["specimen A{end}# dropped: line L: mask 5{end}{end}{below}"])
+  expect legacy.parse(converted).specimens[1].entries[0].notes.map(note => note.number) == [4]
+}

@@ -23,6 +23,11 @@ pub spec fn lines_of(bytes: [u8]) -> List<List<u8>> {
   [bytes[..first_line_size(bytes)]] + lines_of(bytes[first_line_size(bytes)..])
 }
 
+pub spec fn ending_of(line: [u8]) -> List<u8> {
+  if line.ends_with("\r\n") { return "\r\n" }
+  if line.ends_with("\r") { "\r" } else if line.ends_with("\n") { "\n" } else { "" }
+}
+
 pub spec fn byte_order_mark(bytes: [u8]) -> [u8] {
   if bytes.starts_with([0xef, 0xbb, 0xbf]) { bytes[..3] } else { [] }
 }

@@ -241,6 +241,14 @@ fn split_lines(bytes: [u8]) -> List<[u8]> {
   lines
 }
 
+// The bytes that end a line, or none of them if the file ends first.
+pub fn ending_of(line: [u8]) -> [u8] {
+  claim result == layout.ending_of(line)
+
+  if line.ends_with("\r\n") { return line.last_items(2) }
+  line.last_items(if line.last() is some('\r' | '\n') { 1 } else { 0 })
+}
+
 // `written` is a whole line, with its ending.
 fn parse_line(written: [u8]) -> Content {
   claim layout.says(written, result)

@@ -10,6 +10,7 @@ pub type Report {
   converted: Int = 0,
   rejected: Int = 0,
   skipped_files: Int = 0,
+  decided_fits: Int = 0,
 }
 
 pub fn Report.new() -> Report {
@@ -45,6 +46,7 @@ pub fn Report.add_file(edit self, name: Str, conversion: Conversion) {
 
   @converted += conversion.converted.size
   @rejected += conversion.rejected.size
+  @decided_fits += conversion.converted.sum(specimen => specimen.decided_count)
   @sections.add(stray_section(name, conversion.stray_lines))
   @sections.add(conversion.rejected.map(specimen => specimen_section(name, specimen)).join(""))
 }
@@ -60,10 +62,17 @@ pub fn Report.add_skipped_file(edit self, name: Str, why: Str) {
 pub fn Report.has_problems(self) -> Bool { not @sections.is_empty() }
 
 pub fn Report.summary(self) -> Text {
-  counts =
+  var counts =
     "{@converted.with_noun("specimen", "specimens")} converted, {@rejected.with_commas()} rejected"
-  if @skipped_files == 0 { return counts }
-  "{counts}, {@skipped_files.with_noun("file", "files")} skipped"
+  if @skipped_files > 0 {
+    counts.add(", {@skipped_files.with_noun("file", "files")} skipped")
+  }
+
+  if @decided_fits > 0 {
+    counts.add(", {@decided_fits.with_noun("fit", "fits")} decided")
+  }
+
+  counts
 }
 
 pub fn Report.text(self) -> Text {

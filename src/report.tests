@@ -118,3 +118,13 @@ test "a file's name is shown by its bytes on the disk" {
   text = each("", "?\nspecimen A\n", "specimen A\n?\n")
   expect report_on(text, name).text().contains("\nsite ‹c4›: ")
 }
+
+test "only undecided fits are reported, and only a converted specimen's decisions are counted" {
+  text = "specimen A\nline a\nline b: mask 0\nspecimen B\nline c\nspecimen C\nline d\nline e\n"
+  var report = Report.new()
+  report.add_skipped_file("old", "it's a folder")
+  decided = Map.of([2, 5, 7, 8], number => (number, convert.Decision.drop))
+  report.add_file("site", convert.file(legacy.parse(text), decided))
+  expect report.summary() == "2 specimens converted, 1 rejected, 1 file skipped, 3 fits decided"
+  expect report.text().ends_with("site: specimen A\n  line 3: line fit \"b\" chooses no steps\n")
+}

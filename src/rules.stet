@@ -1,5 +1,5 @@
 // When a specimen converts, and what's owed for it either way, for claims.
-import ./convert { Problem, Reason }
+import ./convert { Decided, Problem, Reason }
 import ./fits
 import ./layout
 import ./legacy { Content, Entry, Fit, Line, Specimen }
@@ -30,9 +30,19 @@ pub spec fn is_sound_fit(fit: Fit, step_count: Int) -> Bool {
     and if fit.kind == :line { fits.is_one_run(mask) } else { fits.chooses_any(mask) }
 }
 
+// What a line says once the user's decision has taken the place of its mask.
+pub spec fn as_decided(line: Line, decided: Decided) -> Content {
+  :fit(fit) = line.content else return line.content
+  match decided.get(line.number) {
+    none => line.content
+    some(:drop) => :comment
+    some(:steps(mask)) => :fit(Fit { ..fit, mask: :bits(mask) })
+  }
+}
+
 // `is_repeat` says that an earlier entry of the file has the same name as this one.
-pub spec fn is_sound_line(content: Content, entry: Entry, is_repeat: Bool) -> Bool {
-  match content {
+pub spec fn is_sound_line(line: Line, entry: Entry, is_repeat: Bool, decided: Decided) -> Bool {
+  match as_decided(line, decided) {
     :blank | :comment => true
     :unknown => false
     :specimen(name) => name.size > 0 and not is_repeat
@@ -41,12 +51,12 @@ pub spec fn is_sound_line(content: Content, entry: Entry, is_repeat: Bool) -> Bo
   }
 }
 
-pub spec fn is_sound_entry(entry: Entry, is_repeat: Bool) -> Bool {
-  every line in entry.lines { is_sound_line(line.content, entry, is_repeat) }
+pub spec fn is_sound_entry(entry: Entry, is_repeat: Bool, decided: Decided) -> Bool {
+  every line in entry.lines { is_sound_line(line, entry, is_repeat, decided) }
 }
 
-pub spec fn is_sound(specimen: Specimen) -> Bool {
-  every index, entry in specimen.entries { is_sound_entry(entry, index > 0) }
+pub spec fn is_sound(specimen: Specimen, decided: Decided) -> Bool {
+  every index, entry in specimen.entries { is_sound_entry(entry, index > 0, decided) }
 }
 
 pub spec fn ranges_of(fit: Fit, labels: [List<u8>]) -> List<u8> {
@@ -55,24 +65,42 @@ pub spec fn ranges_of(fit: Fit, labels: [List<u8>]) -> List<u8> {
 }
 
 // Only what follows a fit's colon changes.
-pub spec fn converted_line(line: Line, labels: [List<u8>]) -> List<u8> {
+pub spec fn with_ranges(line: [u8], fit: Fit, labels: [List<u8>]) -> List<u8> {
+  end = layout.text_end(line)
+  line[..end].cut(':').0 + ": steps " + ranges_of(fit, labels) + line[end..]
+}
+
+// A fit that's been decided leaves its old line in a comment, which ends as the `specimen` line
+// does.
+pub spec fn converted_line(line: Line, entry: Entry, decided: Decided) -> List<u8> {
   :fit(fit) = line.content else return line.bytes
-  ending = line.bytes[layout.text_end(line.bytes)..]
-  line.bytes.cut(':').0 + ": steps " + ranges_of(fit, labels) + ending
+  ending = layout.ending_of(entry.lines.first()?.bytes else [])
+  match decided.get(line.number) {
+    none => with_ranges(line.bytes, fit, labels_in(entry))
+    some(:drop) => "# dropped: " + layout.text_of(line.bytes) + ending + ending
+    some(:steps(mask)) => "# was: "
+      + layout.text_of(line.bytes)
+      + ending
+      + with_ranges(line.bytes, Fit { ..fit, mask: :bits(mask) }, labels_in(entry))
+  }
 }
 
-pub spec fn converted_entry(entry: Entry) -> List<u8> {
+pub spec fn converted_entry(entry: Entry, decided: Decided) -> List<u8> {
   entry.notes.flat_map(note => note.bytes)
-    + entry.lines.flat_map(line => converted_line(line, labels_in(entry)))
+    + entry.lines.flat_map(line => converted_line(line, entry, decided))
 }
 
-pub spec fn converted_specimen(specimen: Specimen) -> List<u8> {
-  specimen.entries.flat_map(entry => converted_entry(entry))
+pub spec fn converted_specimen(specimen: Specimen, decided: Decided) -> List<u8> {
+  specimen.entries.flat_map(entry => converted_entry(entry, decided))
 }
 
-pub proof fn converted_specimen_keeps_its_notes(lines: [List<u8>], specimen: Specimen) {
+pub proof fn converted_specimen_keeps_its_notes(
+  lines: [List<u8>],
+  specimen: Specimen,
+  decided: Decided,
+) {
   require specimen.entries.size > 0 and layout.is_entry_of(lines, specimen.entries[0])
-  claim converted_specimen(specimen)
+  claim converted_specimen(specimen, decided)
     .starts_with(layout.noted_specimen_line(lines, layout.first_use_of(specimen)))
 
   entry = specimen.entries[0]
@@ -81,10 +109,11 @@ pub proof fn converted_specimen_keeps_its_notes(lines: [List<u8>], specimen: Spe
   prove specimen.entries == [entry] + specimen.entries[1..]
 }
 
-pub proof fn cut_entry_is_unsound(lines: [List<u8>], entry: Entry) {
+pub proof fn cut_entry_is_unsound(lines: [List<u8>], entry: Entry, decided: Decided) {
   require layout.is_entry_of(lines, entry) and layout.ends_in_short_mask(lines)
   require not layout.has_any_specimen(lines[layout.start_of(entry) + 1..])
-  claim not is_sound_entry(entry, false) and not is_sound_entry(entry, true)
+  require not decided.has(lines.size)
+  claim not is_sound_entry(entry, false, decided) and not is_sound_entry(entry, true, decided)
 
   // The file's last entry has its last line, whose mask can't be read.
   prove layout.start_of(entry) + entry.lines.size == lines.size
@@ -93,17 +122,18 @@ pub proof fn cut_entry_is_unsound(lines: [List<u8>], entry: Entry) {
   prove last.content is :unknown or (last.content is :fit(fit) and fit.mask is not :bits(_))
 }
 
-// Reading a converted fit's ranges by their names gives back its mask, with no other step.
-pub proof fn converted_fit_reads_back(entry: Entry, line: Line, step: Int) {
-  require is_sound_entry(entry, false) and entry.lines.has(line)
-  claim if line.content is :fit(fit) {
+// Reading a converted fit's ranges by their names gives back its mask, or the steps that were
+// decided on in its place, with no other step.
+pub proof fn converted_fit_reads_back(entry: Entry, line: Line, decided: Decided, step: Int) {
+  require is_sound_entry(entry, false, decided) and entry.lines.has(line)
+  claim if as_decided(line, decided) is :fit(fit) {
     fit.mask is :bits(mask)
       and read_back.is_readable(ranges_of(fit, labels_in(entry)), labels_in(entry))
       and read_back.names_step(ranges_of(fit, labels_in(entry)), labels_in(entry), step)
         == (0 <= step < width and chooses(mask, step))
   }
 
-  :fit(fit) = line.content else return
+  :fit(fit) = as_decided(line, decided) else return
   :bits(mask) = fit.mask else return
   ranges = step_mask.runs(mask)
   prove every range in ranges { chooses(mask, range.last) }
@@ -125,22 +155,28 @@ pub spec fn is_owed_reason(reason: Reason, content: Content, labels: [List<u8>])
 }
 
 // True if each faulty line of an entry has a problem.
-pub spec fn covers_entry(problems: [Problem], entry: Entry, is_repeat: Bool) -> Bool {
+pub spec fn covers_entry(
+  problems: [Problem],
+  entry: Entry,
+  is_repeat: Bool,
+  decided: Decided,
+) -> Bool {
   every line in entry.lines {
-    is_sound_line(line.content, entry, is_repeat) or any problem in problems {
-      problem.line == line and is_owed_reason(problem.reason, line.content, labels_in(entry))
+    is_sound_line(line, entry, is_repeat, decided) or any problem in problems {
+      problem.line == line
+        and is_owed_reason(problem.reason, as_decided(line, decided), labels_in(entry))
     }
   }
 }
 
-pub spec fn is_fault_of(problem: Problem, entry: Entry, is_repeat: Bool) -> Bool {
-  entry.lines.has(problem.line) and not is_sound_line(problem.line.content, entry, is_repeat)
+pub spec fn is_fault_of(problem: Problem, entry: Entry, is_repeat: Bool, decided: Decided) -> Bool {
+  entry.lines.has(problem.line) and not is_sound_line(problem.line, entry, is_repeat, decided)
 }
 
 // True if the problems are about all of a specimen's faulty lines, and no others.
-pub spec fn are_problems_of(problems: [Problem], specimen: Specimen) -> Bool {
-  (every index, entry in specimen.entries { covers_entry(problems, entry, index > 0) })
+pub spec fn are_problems_of(problems: [Problem], specimen: Specimen, decided: Decided) -> Bool {
+  (every index, entry in specimen.entries { covers_entry(problems, entry, index > 0, decided) })
     and every problem in problems {
-      any index, entry in specimen.entries { is_fault_of(problem, entry, index > 0) }
+      any index, entry in specimen.entries { is_fault_of(problem, entry, index > 0, decided) }
     }
 }
