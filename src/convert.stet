@@ -3,6 +3,7 @@ import u128 { U128 }
 import ./fits
 import ./layout
 import ./legacy { Entry, Fit, Line, Specimen }
+import ./matching { Matching }
 import ./padding
 import ./rules
 import ./step_names { Label }
@@ -36,22 +37,26 @@ pub data Conversion {
   rejected: List<Rejected>,
 }
 
-pub fn from_bytes(bytes: [u8]) -> Conversion {
+pub data Outcome { conversion: Conversion, matching: Matching }
+
+pub fn from_bytes(bytes: [u8]) -> Outcome {
   spec lines = layout.file_lines(bytes)
-  claim result == file(legacy.parse(bytes))
+  claim result.conversion == file(legacy.parse(bytes))
 
   // The name on a `specimen` line is on one side, just once, and no other name is on either.
   claim every name: [u8] {
-    result.converted.count(specimen => specimen.name == name)
-        + result.rejected.count(specimen => specimen.name == name)
+    result.conversion.converted.count(specimen => specimen.name == name)
+        + result.conversion.rejected.count(specimen => specimen.name == name)
       == if layout.has_specimen(lines, name) { 1 } else { 0 }
   }
 
   // Two specimens with one name are never merged into a converted one.
-  claim every specimen in result.converted { not layout.repeats_specimen(lines, specimen.name) }
+  claim every specimen in result.conversion.converted {
+    not layout.repeats_specimen(lines, specimen.name)
+  }
 
   // A converted specimen begins with its own notes, and they're still directly above it.
-  claim every specimen in result.converted {
+  claim every specimen in result.conversion.converted {
     any at, line in lines {
       layout.specimen_name(line) == specimen.name
         and specimen.bytes.starts_with(layout.noted_specimen_line(lines, at))
@@ -61,7 +66,7 @@ pub fn from_bytes(bytes: [u8]) -> Conversion {
   // A file that may have been cut off in a mask never has its last specimen converted.
   claim every at, line in lines {
     if layout.ends_in_short_mask(lines) and not layout.has_any_specimen(lines[at + 1..]) {
-      every specimen in result.converted { layout.specimen_name(line) != specimen.name }
+      every specimen in result.conversion.converted { layout.specimen_name(line) != specimen.name }
     }
   }
 
@@ -120,7 +125,7 @@ pub fn from_bytes(bytes: [u8]) -> Conversion {
     prove parsed.specimens.has(sound[at]) and rules.is_sound(sound[at], Map())
   }
 
-  conversion
+  Outcome { conversion, matching: matching.file(parsed) }
 }
 
 pub fn file(file: legacy.File, decided: Decided = Map()) -> Conversion {
@@ -285,14 +290,14 @@ fn rewrite_entry(
   problems
 }
 
-fn step_faults(name: [u8]) -> List<Reason> {
+pub fn step_faults(name: [u8]) -> List<Reason> {
   var reasons = List<Reason>()
   if not step_names.is_usable(name) { reasons.push(:unusable_step_name) }
   if padding.ends_in_mark(name) { reasons.push(:step_name_ends_in_mark) }
   reasons
 }
 
-fn step_labels(entry: Entry) -> List<Label> {
+pub fn step_labels(entry: Entry) -> List<Label> {
   claim result == rules.labels_in(entry)
 
   step_names.labels(entry.lines.filter_map(line => if line.content is :step(name) {
@@ -330,6 +335,15 @@ fn rewrite_fit(
   }
 }
 
+pub fn fit_faults(fit: Fit, labels: [Label]) -> List<Reason> {
+  from fit
+
+  match fit_ranges(fit, labels) {
+    :written(_) => []
+    :refused(reasons) => reasons
+  }
+}
+
 fn fit_ranges(fit: Fit, labels: [Label]) -> FitOutcome {
   from fit
 
@@ -343,7 +357,7 @@ fn fit_ranges(fit: Fit, labels: [Label]) -> FitOutcome {
   mask = match fit.mask {
     :bits(bits) => bits
     :invalid => return :refused([:invalid_mask(fit)])
-    :cut_off => return :refused([:cut_off_mask(fit)])
+    :cut_off(_) => return :refused([:cut_off_mask(fit)])
   }
 
   match fits.judge(fit.kind, mask, labels.size) {

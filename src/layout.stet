@@ -93,7 +93,8 @@ pub spec fn spells_mask(details: [u8], ends_file: Bool, mask: Mask) -> Bool {
     :bits(bits) => has_mask(details)
       and not may_be_cut
       and bits.value() == value_of_digits(mask_digits(details), 16)
-    :cut_off => has_mask(details) and may_be_cut
+    :cut_off(bits) =>
+      has_mask(details) and may_be_cut and bits.value() == value_of_digits(mask_digits(details), 16)
     :invalid => not has_mask(details)
   }
 }

@@ -9,7 +9,7 @@ import ./step_mask
 pub type Mask =
   | bits(U128)
   | invalid
-  | cut_off  // the file ends in it, and may have lost some of its digits
+  | cut_off(U128)  // the file ends in it, and may have lost some of its digits
 
 pub data Fit { kind: fits.Kind, name: [u8], mask: Mask }
 
@@ -279,7 +279,7 @@ fn parse_mask(details: [u8], ends_file: Bool) -> Mask {
   if keyword != "mask".bytes { return :invalid }
   digits = if hex.starts_with("0x") or hex.starts_with("0X") { hex[2..] } else { hex }
   bits = step_mask.from_hex(digits) else return :invalid
-  if ends_file and digits.size < full_mask_digits { :cut_off } else { :bits(bits) }
+  if ends_file and digits.size < full_mask_digits { :cut_off(bits) } else { :bits(bits) }
 }
 
 fn cut_word(text: [u8]) -> ([u8], [u8]) {

@@ -9,11 +9,12 @@ import ./convert
 import ./layout
 import ./legacy
 import ./report { Report }
+import ./worksheet { Worksheet }
 
 // Rewrites the hex step masks in a folder of legacy lab files as named ranges of steps.
 data Options {
   legacy: cli.File,  // the folder of legacy files, which is only read
-  out: cli.File,     // a new or empty folder, which gets converted/ and report.txt
+  out: cli.File,     // a new or empty folder, which gets converted/, report.txt and decisions.txt
 }
 
 Options is cli.Cli { legacy as "LEGACY", out as "OUT" }
@@ -113,21 +114,31 @@ fn is_ordinary_file(folder: Path, name: Str) -> Bool {
 
 fn convert_files(folder: Path, names: [Text], edit tree: TreeWriter) -> Report {
   claim if succeeds {
-    every name in names { convert_file(folder, name, _, _) returned _ }
+    every name in names { convert_file(folder, name, _, _, _) returned _ }
   }
 
   claim if succeeds {
     last save(_, to, contents) returned _ and to == "report.txt" and contents == result.text()
   }
 
-  var report = Report.new()
+  var report = Report.new(), worksheet = Worksheet.new()
   tree.add_folder("converted")
-  for name in names { convert_file(folder, name, edit tree, edit report) }
+  for name in names {
+    convert_file(folder, name, edit tree, edit report, edit worksheet)
+  }
+
+  if worksheet.contents() is some(contents) { save(edit tree, "decisions.txt", contents) }
   save(edit tree, "report.txt", report.text())
   report
 }
 
-fn convert_file(folder: Path, name: Str, edit tree: TreeWriter, edit report: Report) {
+fn convert_file(
+  folder: Path,
+  name: Str,
+  edit tree: TreeWriter,
+  edit report: Report,
+  edit worksheet: Worksheet,
+) {
   // Unless the file is reported as skipped, it's read, and all that it holds is converted.
   claim if succeeds {
     Report.add_skipped_file(_, name, _) called or io.read returned _
@@ -136,10 +147,13 @@ fn convert_file(folder: Path, name: Str, edit tree: TreeWriter, edit report: Rep
   claim after io.read returned all { convert.from_bytes(all) called }
 
   // The result goes to both the report and the new folder, and just once.
-  claim after convert.from_bytes returned found { Report.add_file(_, name, found) called }
   claim after convert.from_bytes returned found {
-    fails or found.converted.is_empty() or any save(_, to, saved) returned _ {
-      to == "converted/{name}" and found.contents() is some(whole) and saved == whole
+    Report.add_file(_, name, found.conversion) called
+  }
+
+  claim after convert.from_bytes returned found {
+    fails or found.conversion.converted.is_empty() or any save(_, to, saved) returned _ {
+      to == "converted/{name}" and found.conversion.contents() is some(whole) and saved == whole
     }
   }
 
@@ -156,9 +170,12 @@ fn convert_file(folder: Path, name: Str, edit tree: TreeWriter, edit report: Rep
 
   // A file that can't be read ends the run, since its specimens couldn't be accounted for.
   bytes = io.read(path)
-  conversion = convert.from_bytes(bytes)
-  report.add_file(name, conversion)
-  if conversion.contents() is some(contents) { save(edit tree, "converted/{name}", contents) }
+  outcome = convert.from_bytes(bytes)
+  report.add_file(name, outcome.conversion)
+  worksheet.add_file(name, outcome.matching)
+  if outcome.conversion.contents() is some(contents) {
+    save(edit tree, "converted/{name}", contents)
+  }
 }
 
 fn save(edit tree: TreeWriter, name: Str, contents: [u8]) {

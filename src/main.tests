@@ -31,6 +31,7 @@ test "a clean folder is converted, and hidden files with no specimen are ignored
     expect run_command("in out") == CommandResult { stdout: "1 specimen converted, 0 rejected\n" }
     expect read_file("out/converted/one") == good_converted
     expect read_file("out/report.txt") == "1 specimen converted, 0 rejected\n"
+    expect read_file("out/decisions.txt") is none
     expect read_file("in/one") == good
   })
 }
@@ -215,6 +216,59 @@ test "a hidden file's specimen line may have marks around it" with scenarios {
   with_tool(() => {
     write_file("in/.two", "\n\u{1a}\u{feff}specimen B\u{1a}")
     expect run_command("in out") == CommandResult { stdout: "2 specimens converted, 0 rejected\n" }
+  })
+}
+
+// A worksheet's lines, apart from its comments and blank lines.
+fn listed_in(path: Str) -> List<Text> {
+  text = read_file(path) else panic("there's no worksheet")
+  text.lines()
+    .filter(line => not line.is_empty() and not line.starts_with("#"))
+    .map(line => "{line}")
+}
+
+const three_steps = "step NRM\nstep 20 mT\nstep 40 mT\n"
+const four_steps = "{three_steps}step 60 mT\n"
+
+const site4 = "specimen A\n{four_steps}line ChRM: mask f\n"
+  + "specimen B\n{four_steps}line ChRM: mask d\nplane circle: mask 5\n"
+  + "specimen C\n{four_steps}line ChRM: mask c\nline low: mask 1f\n"
+  + "# D is from the baked contact\nspecimen D\n{four_steps}line ChRM: mask e\n"
+
+fn with_files(files: [(Str, [u8])], scene: fn()) {
+  scenarios.run(main, autostart: false, files: files, scene)
+}
+
+test "a run lists the fits that can be decided" with scenarios {
+  with_files([("in/site4.txt", site4)], () => {
+    expect run_command("in out") == left_out("2 specimens converted, 2 rejected")
+    expect listed_in("out/decisions.txt") == [
+      "file site4.txt",
+      "specimen B",
+      "line ChRM: undecided",
+      "specimen C",
+      "line low: undecided",
+    ]
+  })
+}
+
+test "there's no worksheet if the faults aren't just in fits" with scenarios {
+  text = "specimen A\nstep NRM: 351.2\nstep NRM\u{1a}: 350.9\nline ChRM: mask 2\n"
+    + "specimen B\n{three_steps}stpe 60 mT\nline ChRM: mask 5\nspecimen C\nstep NRM\nline ChRM: mask 1\n"
+  with_files([("in/a.txt", text)], () => {
+    expect run_command("in out") == left_out("1 specimen converted, 2 rejected")
+    expect read_file("out/decisions.txt") is none
+    expect read_file("out/report.txt") == """
+      1 specimen converted, 2 rejected
+
+      a.txt: specimen A
+        line 3: "step NRM‹1a›: 350.9" has a name that ends in an invisible mark, which a range would lose
+
+      a.txt: specimen B
+        line 9: "stpe 60 mT" isn't a specimen, a step, a named fit or a comment
+        line 10: line fit "ChRM" isn't consecutive, and is missing 20 mT
+
+      """
   })
 }
 

@@ -180,7 +180,7 @@ test "wherever a file is cut in a mask, that fit isn't converted" (fit: DrawnFit
   for prefix in ["", "0x"] {
     for mask in [prefix + digits, prefix + digits[Int(padding) % (zeros + 1)..]] {
       for size in 0..mask.size {
-        expect convert.from_bytes(start + mask[..size]).converted.is_empty()
+        expect convert.from_bytes(start + mask[..size]).conversion.converted.is_empty()
       }
     }
   }

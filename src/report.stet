@@ -113,7 +113,7 @@ fn problem_line(problem: Problem) -> Text {
   "  line {problem.line.number}: {describe(problem)}\n"
 }
 
-fn describe(problem: Problem) -> Text {
+pub fn describe(problem: Problem) -> Text {
   // Tabs often separate a line's columns, and would be hard to read as codes.
   quoted = "\"{shown(padding.trim(problem.line.bytes).replace("\t", " "))}\""
   match problem.reason {
