@@ -77,7 +77,7 @@ pub fn parse(bytes: [u8]) -> File {
   }
 
   mark = opening_mark(bytes)
-  (preamble, entries) = read_entries(split_lines(bytes[mark.size..]))
+  (preamble, entries) = read_entries(file_lines(bytes))
   spec found = entries
   specimens = group_by_name(entries)
   prove every entry in found {
@@ -104,7 +104,13 @@ pub fn parse(bytes: [u8]) -> File {
 pub fn has_specimens(bytes: [u8]) -> Bool {
   claim result == layout.has_any_specimen(layout.file_lines(bytes))
 
-  split_lines(bytes[opening_mark(bytes).size..]).any(line => parse_line(line) is :specimen(_))
+  file_lines(bytes).any(line => parse_line(line) is :specimen(_))
+}
+
+pub fn file_lines(bytes: [u8]) -> List<[u8]> {
+  claim result == layout.file_lines(bytes)
+
+  split_lines(bytes[opening_mark(bytes).size..])
 }
 
 fn opening_mark(bytes: [u8]) -> [u8] {
@@ -250,7 +256,7 @@ pub fn ending_of(line: [u8]) -> [u8] {
 }
 
 // `written` is a whole line, with its ending.
-fn parse_line(written: [u8]) -> Content {
+pub fn parse_line(written: [u8]) -> Content {
   claim layout.says(written, result)
 
   line = padding.trim(written)
@@ -282,7 +288,7 @@ fn parse_mask(details: [u8], ends_file: Bool) -> Mask {
   if ends_file and digits.size < full_mask_digits { :cut_off(bits) } else { :bits(bits) }
 }
 
-fn cut_word(text: [u8]) -> ([u8], [u8]) {
+pub fn cut_word(text: [u8]) -> ([u8], [u8]) {
   claim result.0 == layout.first_word(text) and result.1 == layout.after_first_word(text)
 
   end = text.find_in(blanks) else text.size

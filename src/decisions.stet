@@ -1,0 +1,63 @@
+// Reads the file that --decisions names, whose lines are laid out as a legacy file's are. Reading
+// never fails: a line that makes no sense is kept, to be quoted with the other mistakes.
+import ./fits { Kind }
+import ./legacy
+import ./padding
+
+// What follows a fit's colon. Its ranges can't be read until the specimen's steps are known.
+pub type Wish = steps(ranges: [u8]) | drop | undecided | unknown
+
+// A fit's line, with the names from the nearest `file` and `specimen` lines above it.
+pub data FitLine { number: Int, file: [u8], specimen: [u8], kind: Kind, name: [u8], wish: Wish }
+
+pub type Flaw = unknown_line | no_name | no_specimen_above
+
+pub type Decisions {
+  pub readonly lines: List<[u8]>,
+  pub readonly fit_lines: List<FitLine>,
+  pub readonly flaws: Map<Int, Flaw>,  // the other lines that can't be used, by their numbers
+  by_file: Map<List<u8>, List<FitLine>>,
+}
+
+pub fn parse(bytes: [u8]) -> Decisions {
+  lines = legacy.file_lines(bytes)
+  var fit_lines = List<FitLine>(), flaws = Map<Int, Flaw>()
+  var file_above: [u8]? = none, specimen_above: [u8]? = none
+  for index, line in lines {
+    number = index + 1
+    (keyword, rest) = legacy.cut_word(padding.trim(line))
+    match legacy.parse_line(line) {
+      :blank | :comment => {}
+      :unknown if keyword == "file".bytes => {
+        if rest.is_empty() { flaws[number] = :no_name }
+        file_above = rest
+        specimen_above = none
+      }
+      :specimen(name) => {
+        if name.is_empty() { flaws[number] = :no_name }
+        specimen_above = name
+      }
+      :fit(fit) => if file_above is some(file) and specimen_above is some(specimen) {
+        wish = parse_wish(rest.cut(':').1 else "")
+        fit_lines.push(FitLine { number, file, specimen, kind: fit.kind, name: fit.name, wish })
+      } else {
+        flaws[number] = :no_specimen_above
+      }
+      :step(_) | :unknown => flaws[number] = :unknown_line
+    }
+  }
+
+  by_file = fit_lines.group_by(line => copy line.file)
+  Decisions { lines, fit_lines, flaws, by_file }
+}
+
+// The fits' lines for one legacy file, in order. `name` is its bytes on the disk.
+pub fn Decisions.for_file(self, name: [u8]) -> List<FitLine> { @by_file.get(name) else [] }
+
+fn parse_wish(details: [u8]) -> Wish {
+  text = details.trim()
+  if text == "drop".bytes { return :drop }
+  if text == "undecided".bytes { return :undecided }
+  (keyword, ranges) = legacy.cut_word(text)
+  if keyword == "steps".bytes and not ranges.is_empty() { :steps(ranges) } else { :unknown }
+}
