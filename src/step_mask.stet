@@ -45,6 +45,16 @@ pub fn is_chosen(mask: U128, step: Position) -> Bool {
   mask.shr(step).low & 1 == 1
 }
 
+// Returns the mask with a run's steps chosen too.
+pub fn with_run(mask: U128, run: Run) -> U128 {
+  var wider = mask
+  for step in run.first..run.last + 1 {
+    if step < 64 { wider.low |= 1 << step } else { wider.high |= 1 << (step - 64) }
+  }
+
+  wider
+}
+
 // Returns the mask's runs of set bits, from the first step to the last.
 pub fn runs(mask: U128) -> List<Run> {
   // The runs give back the same mask.
