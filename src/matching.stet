@@ -1,7 +1,9 @@
-// Finds the fits of a legacy file that the user can decide.
-import ./convert
+// Finds the fits of a legacy file that the user can decide, and gives each decision to its fit.
+import ./convert { Decided, Decision }
+import ./decisions { FitLine }
 import ./fits
 import ./legacy { Content, Entry, Fit, Line, Specimen }
+import ./named_ranges { RangeError }
 import ./step_names { Label }
 
 pub data RejectedFit { line: Line, fit: Fit }
@@ -9,22 +11,106 @@ pub data RejectedFit { line: Line, fit: Fit }
 // A specimen whose faults are all in its fits.
 pub data Decidable { name: [u8], labels: List<Label>, fits: List<RejectedFit> }
 
-pub data Matching { specimens: List<Decidable> }
+pub type Refusal =
+  | unknown_wish
+  | other_faults  // its specimen has a fault outside its fits
+  | no_fit
+  | taken                    // earlier lines went to all the fits of its kind and name
+  | too_few(fit_count: Int)  // there are fewer lines than fits of its kind and name
+  | ranges(RangeError)
 
-pub fn file(file: legacy.File) -> Matching {
-  var specimens = List<Decidable>()
+pub type Verdict = decides(fit_number: Int, decision: Decision) | undecided | refused(Refusal)
+
+// What came of the line with this number, in the decisions file.
+pub data Judged { number: Int, verdict: Verdict }
+
+pub data Matching {
+  specimens: List<Decidable>,
+  judged: List<Judged>,  // each given line whose specimen is in the file
+  decided: Decided,
+}
+
+// `given` are the lines of the decisions file that name this file.
+pub fn file(file: legacy.File, given: [FitLine] = []) -> Matching {
+  by_specimen = given.group_by(line => copy line.specimen)
+  var specimens = List<Decidable>(), judged = List<Judged>()
   for specimen in file.specimens {
-    entry = specimen.entries[0]
-    rejected = rejected_fits(entry)
-    if rejected.is_empty() or has_other_faults(specimen) { continue }
-    specimens.push(Decidable {
-      name: specimen.name,
-      labels: convert.step_labels(entry),
-      fits: rejected,
-    })
+    own = by_specimen.get(specimen.name) else []
+    rejected = rejected_fits(specimen.entries[0])
+    if own.is_empty() and rejected.is_empty() { continue }
+    if has_other_faults(specimen) {
+      judged.append(own.map(line => Judged {
+        number: line.number,
+        verdict: :refused(:other_faults),
+      }))
+
+      continue
+    }
+
+    labels = convert.step_labels(specimen.entries[0])
+    judged.append(judge_lines(own, rejected, labels))
+    if not rejected.is_empty() {
+      specimens.push(Decidable { name: specimen.name, labels, fits: rejected })
+    }
   }
 
-  Matching { specimens }
+  decided = decided_by(judged)
+  Matching { specimens, judged, decided }
+}
+
+fn decided_by(judged: [Judged]) -> Decided {
+  var decided: Decided = Map()
+  for line in judged {
+    if line.verdict is :decides(fit_number, decision) { decided[fit_number] = decision }
+  }
+
+  decided
+}
+
+// A specimen's lines of one kind and name go to its rejected fits of that kind and name, in order.
+fn judge_lines(given: [FitLine], rejected: [RejectedFit], labels: [Label]) -> List<Judged> {
+  namesakes = rejected.group_by(each => title(each.fit.kind, each.fit.name))
+  var totals = Map<Title, Int>(), seen = Map<Title, Int>(), judged = List<Judged>()
+  for line in given { totals.increment(title(line.kind, line.name)) }
+  for line in given {
+    key = title(line.kind, line.name)
+    place = seen.get(key) else 0
+    seen.increment(key)
+    verdict: Verdict = if namesakes.get(key) is some(found) {
+      judge_line(line, place, totals[key], found, labels)
+    } else {
+      :refused(:no_fit)
+    }
+
+    judged.push(Judged { number: line.number, verdict })
+  }
+
+  judged
+}
+
+data Title { kind: fits.Kind, name: List<u8> }
+
+fn title(kind: fits.Kind, name: [u8]) -> Title { Title { kind, name } }
+
+// `line` is at `place` among the `line_count` lines for these fits.
+fn judge_line(
+  line: FitLine,
+  place: Int,
+  line_count: Int,
+  namesakes: [RejectedFit],
+  labels: [Label],
+) -> Verdict {
+  if line_count < namesakes.size { return :refused(:too_few(namesakes.size)) }
+  target = namesakes.get(place) else return :refused(:taken)
+  match line.wish {
+    :unknown => :refused(:unknown_wish)
+    :undecided => :undecided
+    :drop => :decides(target.line.number, :drop)
+    :steps(ranges) => {
+      mask = named_ranges.read(line.kind, ranges, labels) catch e { return :refused(:ranges(e)) }
+      :decides(target.line.number, :steps(mask))
+    }
+  }
 }
 
 fn rejected_fits(entry: Entry) -> List<RejectedFit> {

@@ -1,0 +1,42 @@
+import u128 { U128 }
+
+const steps = "step NRM\nstep 20 mT\nstep 40 mT\n"
+
+// The verdicts on some fits' lines, for a specimen whose own fits begin on line 5.
+fn verdicts(legacy_fits: Str, given: Str) -> List<Verdict> {
+  (text, sheet) = ("specimen A\n{steps}{legacy_fits}", "file a\nspecimen A\n{given}")
+  file(legacy.parse(text), decisions.parse(sheet).fit_lines).judged.map(line => line.verdict)
+}
+
+test "a line goes to the rejected fit of its kind and name" {
+  expect verdicts(
+    "line a: mask 5\nplane a: mask 8\nline b: mask 0\n",
+    "line b: undecided\nplane a: steps 40 mT\nline a: drop",
+  ) == [:undecided, :decides(6, :steps(U128 { low: 4 })), :decides(5, :drop)]
+}
+
+test "a fit that's sound or misspelled takes no line, not even an undecided one" {
+  given = "{each("line a", "line B", "plane b")}: {each("drop", "undecided", "steps NRM")}"
+  expect verdicts("line a: mask 7\nline b: mask 5\n", given) == [:refused(:no_fit)]
+}
+
+test "fits that share a kind and name take a line each, in order, or none" {
+  three = "line c: mask 5\nline c: mask 3\nline c\nline c: mask 0\n"
+  expect verdicts(three, "").is_empty()
+  expect verdicts(three, "line c: drop\n".repeat(2))
+    == [:refused(:too_few(3)), :refused(:too_few(3))]
+  expect verdicts(three, "line c: undecided\nline c: dorp\nline c: drop\nline c: drop\n")
+    == [:undecided, :refused(:unknown_wish), :decides(8, :drop), :refused(:taken)]
+}
+
+test "a specimen with a fault outside its fits takes no line" {
+  fault = each("?\n", "step a;b\n", "step a\u{1a}: 1\n", "specimen A\n")
+  expect verdicts("line a: mask 5\n{fault}", "line a: drop") == [:refused(:other_faults)]
+}
+
+test "a line goes to no other specimen's fit" {
+  text = "specimen A\nline a\nspecimen B\nline a\nspecimen b\nline a\n"
+  found = file(legacy.parse(text), decisions.parse("file a\nspecimen B\nline a: drop").fit_lines)
+  expect found.decided == Map.of_pairs([(4, Decision.drop)])
+  expect found.specimens.size == 3
+}
