@@ -1,5 +1,6 @@
 // Rewrites each specimen of a legacy file, or finds all that's wrong with it.
 import u128 { U128 }
+import ./decisions { FitLine }
 import ./fits
 import ./layout
 import ./legacy { Entry, Fit, Line, Specimen }
@@ -39,9 +40,10 @@ pub data Conversion {
 
 pub data Outcome { conversion: Conversion, matching: Matching }
 
-pub fn from_bytes(bytes: [u8]) -> Outcome {
+// `given` are the lines of the decisions file that name this file.
+pub fn from_bytes(bytes: [u8], given: [FitLine] = []) -> Outcome {
   spec lines = layout.file_lines(bytes)
-  claim result.conversion == file(legacy.parse(bytes))
+  claim result.conversion == file(legacy.parse(bytes), result.matching.decided)
 
   // The name on a `specimen` line is on one side, just once, and no other name is on either.
   claim every name: [u8] {
@@ -63,14 +65,19 @@ pub fn from_bytes(bytes: [u8]) -> Outcome {
     }
   }
 
-  // A file that may have been cut off in a mask never has its last specimen converted.
+  // A file that may have been cut off in a mask never has its last specimen converted, unless that
+  // fit was decided.
   claim every at, line in lines {
-    if layout.ends_in_short_mask(lines) and not layout.has_any_specimen(lines[at + 1..]) {
+    if layout.ends_in_short_mask(lines)
+        and not result.matching.decided.has(lines.size)
+        and not layout.has_any_specimen(lines[at + 1..]) {
       every specimen in result.conversion.converted { layout.specimen_name(line) != specimen.name }
     }
   }
 
   parsed = legacy.parse(bytes)
+  matched = matching.file(parsed, given)
+  decided = matched.decided
 
   // Each specimen comes from a `specimen` line, and each name on such a line has one specimen.
   prove every specimen in parsed.specimens {
@@ -87,45 +94,46 @@ pub fn from_bytes(bytes: [u8]) -> Outcome {
 
   // A repeated name gives a second entry, whose first line is a fault.
   prove every specimen in parsed.specimens {
-    if layout.repeats_specimen(lines, specimen.name) { not rules.is_sound(specimen, Map()) }
+    if layout.repeats_specimen(lines, specimen.name) { not rules.is_sound(specimen, decided) }
   } by {
-    prove not rules.is_sound_line(specimen.entries[1].lines[0], specimen.entries[1], true, Map())
+    prove not rules.is_sound_line(specimen.entries[1].lines[0], specimen.entries[1], true, decided)
   }
 
   // Any specimen would keep its notes, and the one that a cut falls in is unsound.
   prove every specimen in parsed.specimens {
-    rules.converted_specimen(specimen, Map())
+    rules.converted_specimen(specimen, decided)
       .starts_with(layout.noted_specimen_line(lines, layout.first_use_of(specimen)))
   } by {
-    rules.converted_specimen_keeps_its_notes(lines, specimen, Map())
+    rules.converted_specimen_keeps_its_notes(lines, specimen, decided)
   }
 
   prove every specimen in parsed.specimens {
     every entry in specimen.entries {
       if layout.ends_in_short_mask(lines)
+          and not decided.has(lines.size)
           and not layout.has_any_specimen(lines[layout.start_of(entry) + 1..]) {
-        not rules.is_sound(specimen, Map())
+        not rules.is_sound(specimen, decided)
       }
     }
   } by {
-    rules.cut_entry_is_unsound(lines, entry, Map())
+    rules.cut_entry_is_unsound(lines, entry, decided)
   }
 
-  conversion = file(parsed)
+  conversion = file(parsed, decided)
 
   // Those facts carry over, since each converted specimen comes from a sound one.
-  spec sound = parsed.specimens.filter(specimen => rules.is_sound(specimen, Map()))
+  spec sound = parsed.specimens.filter(specimen => rules.is_sound(specimen, decided))
   prove every at, converted in conversion.converted {
     any specimen in parsed.specimens {
       specimen.name == converted.name
-        and rules.is_sound(specimen, Map())
-        and converted.bytes == rules.converted_specimen(specimen, Map())
+        and rules.is_sound(specimen, decided)
+        and converted.bytes == rules.converted_specimen(specimen, decided)
     }
   } by {
-    prove parsed.specimens.has(sound[at]) and rules.is_sound(sound[at], Map())
+    prove parsed.specimens.has(sound[at]) and rules.is_sound(sound[at], decided)
   }
 
-  Outcome { conversion, matching: matching.file(parsed) }
+  Outcome { conversion, matching: matched }
 }
 
 pub fn file(file: legacy.File, decided: Decided = Map()) -> Conversion {

@@ -1,4 +1,4 @@
-// demag-ranges LEGACY OUT
+// demag-ranges LEGACY OUT [--decisions FILE]
 import cli
 import error
 import file_details
@@ -6,18 +6,23 @@ import file_trees { TreeWriter }
 import io
 import system
 import ./convert
+import ./decisions { Decisions }
 import ./layout
 import ./legacy
+import ./mistakes { FaultyLines, Mistakes }
 import ./report { Report }
 import ./worksheet { Worksheet }
 
 // Rewrites the hex step masks in a folder of legacy lab files as named ranges of steps.
 data Options {
   legacy: cli.File,  // the folder of legacy files, which is only read
-  out: cli.File,     // a new or empty folder, which gets converted/, report.txt and decisions.txt
+  out: cli.File,  // a new or empty folder, which gets converted/, report.txt and decisions.txt
+  decisions: cli.File?,  // what to do with rejected fits, in the form of decisions.txt
 }
 
-Options is cli.Cli { legacy as "LEGACY", out as "OUT" }
+Options is cli.Cli {
+  legacy as "LEGACY", out as "OUT", decisions as "--decisions FILE"
+}
 
 // Nothing is written except through the new folder.
 claim never uses files except [
@@ -28,19 +33,19 @@ claim never uses files except [
 ]
 
 // OUT appears whole or not at all, so its files and its report are always from the same run.
-fn convert_folder(folder: Path, out: Path) -> Report {
+fn convert_folder(folder: Path, out: Path, decisions_file: Path?) -> Report {
   // No file is passed over, unless it's one to ignore.
-  claim before convert_files(_, given, _) {
+  claim before convert_files(_, passed, _, _) {
     any io.list_names(listed) returned all {
       listed == folder
-        and given.filter(name => not name.starts_with("."))
+        and passed.filter(name => not name.starts_with("."))
           == all.filter(name => not name.starts_with("."))
-        and (every name in given { given.count_of(name) <= all.count_of(name) })
-        and every name in all { given.has(name) or is_ignored(folder, name) returned true }
+        and (every name in passed { passed.count_of(name) <= all.count_of(name) })
+        and every name in all { passed.has(name) or is_ignored(folder, name) returned true }
     }
   }
 
-  claim if succeeds { convert_files(folder, _, _) returned result }
+  claim if succeeds { convert_files(folder, _, _, _) returned result }
   claim before file_trees.save_tree_with(to, _, _) {
     to == out and io.is_within(out, folder) returned false
   }
@@ -61,6 +66,8 @@ fn convert_folder(folder: Path, out: Path) -> Report {
   if names.is_empty() { fail error.other("LEGACY has no files in it") }
   if io.is_within(out, folder) { fail error.other("OUT has to be outside LEGACY") }
 
+  written = if decisions_file is some(path) { read_decisions(path, folder) } else { List<u8>() }
+  given = decisions.parse(written)
   options = system.TreeOptions {
     max_total_bytes: Size.largest(),
     max_entries: Size.largest(),
@@ -71,10 +78,18 @@ fn convert_folder(folder: Path, out: Path) -> Report {
 
   var report = Report.new()
   file_trees.save_tree_with(out, options, (edit tree) => {
-    report = convert_files(folder, names, edit tree)
+    report = convert_files(folder, names, given, edit tree)
   })
 
   report
+}
+
+fn read_decisions(path: Path, folder: Path) -> List<u8> {
+  if io.is_within(path, folder) {
+    fail error.other("the decisions file has to be outside LEGACY")
+  }
+
+  io.read(path)
 }
 
 // True of what other programs leave in a folder, such as .DS_Store and .git.
@@ -112,7 +127,10 @@ fn is_ordinary_file(folder: Path, name: Str) -> Bool {
   followed is some(stat) and stat.kind is :file
 }
 
-fn convert_files(folder: Path, names: [Text], edit tree: TreeWriter) -> Report {
+// What a run gathers from all of its files.
+data Findings { report: Report, worksheet: Worksheet, mistakes: Mistakes }
+
+fn convert_files(folder: Path, names: [Text], given: Decisions, edit tree: TreeWriter) -> Report {
   claim if succeeds {
     every name in names { convert_file(folder, name, _, _, _) returned _ }
   }
@@ -121,30 +139,35 @@ fn convert_files(folder: Path, names: [Text], edit tree: TreeWriter) -> Report {
     last save(_, to, contents) returned _ and to == "report.txt" and contents == result.text()
   }
 
-  var report = Report.new(), worksheet = Worksheet.new()
-  tree.add_folder("converted")
-  for name in names {
-    convert_file(folder, name, edit tree, edit report, edit worksheet)
+  var findings = Findings {
+    report: Report.new(),
+    worksheet: Worksheet.new(),
+    mistakes: Mistakes.new(given),
   }
 
-  if worksheet.contents() is some(contents) { save(edit tree, "decisions.txt", contents) }
-  save(edit tree, "report.txt", report.text())
-  report
+  tree.add_folder("converted")
+  for name in names { convert_file(folder, name, given, edit tree, edit findings) }
+
+  // A mistake can only be ruled out once every file has been read. Failing discards the new folder.
+  findings.mistakes.check(given)
+  if findings.worksheet.contents() is some(contents) { save(edit tree, "decisions.txt", contents) }
+  save(edit tree, "report.txt", findings.report.text())
+  findings.report
 }
 
 fn convert_file(
   folder: Path,
   name: Str,
+  given: Decisions,
   edit tree: TreeWriter,
-  edit report: Report,
-  edit worksheet: Worksheet,
+  edit findings: Findings,
 ) {
   // Unless the file is reported as skipped, it's read, and all that it holds is converted.
   claim if succeeds {
     Report.add_skipped_file(_, name, _) called or io.read returned _
   }
 
-  claim after io.read returned all { convert.from_bytes(all) called }
+  claim after io.read returned all { convert.from_bytes(all, _) called }
 
   // The result goes to both the report and the new folder, and just once.
   claim after convert.from_bytes returned found {
@@ -161,7 +184,7 @@ fn convert_file(
 
   path: Path = "{folder}/{name}"
   if io.stat(path) is some(stat) and stat.kind is not :file {
-    report.add_skipped_file(
+    findings.report.add_skipped_file(
       name,
       if stat.kind is :folder { "it's a folder" } else { "it isn't an ordinary file" },
     )
@@ -170,9 +193,10 @@ fn convert_file(
 
   // A file that can't be read ends the run, since its specimens couldn't be accounted for.
   bytes = io.read(path)
-  outcome = convert.from_bytes(bytes)
-  report.add_file(name, outcome.conversion)
-  worksheet.add_file(name, outcome.matching)
+  outcome = convert.from_bytes(bytes, given.for_file(system.raw_name_bytes(name)))
+  findings.report.add_file(name, outcome.conversion)
+  findings.worksheet.add_file(name, outcome.matching)
+  findings.mistakes.add_file(outcome.matching)
   if outcome.conversion.contents() is some(contents) {
     save(edit tree, "converted/{name}", contents)
   }
@@ -189,8 +213,14 @@ fn main() -> u8 {
 
   options = cli.read<Options>("demag-ranges") catch e { return cli.report(e) }
   out = options.out.path()
-  report = convert_folder(options.legacy.path(), out) catch e {
+  report = convert_folder(options.legacy.path(), out, options.decisions?.path()) catch e {
     message = match e {
+      FaultyLines(faulty) => {
+        io.print_error(
+          "demag-ranges: the decisions file has mistakes, so nothing was written{faulty.text}"
+        )
+        return 2
+      }
       io.Error(failure) => "{failure}"
       error.Error { code: "exists", .. } => "OUT has to be a new or empty folder"
       error.Error(failure) => failure.operator_message()

@@ -272,6 +272,168 @@ test "there's no worksheet if the faults aren't just in fits" with scenarios {
   })
 }
 
+test "a worksheet that's given back unedited changes nothing" with scenarios {
+  with_files([("in/site4.txt", site4)], () => {
+    _ = run_command("in out")
+    expect run_command("in out2 --decisions out/decisions.txt") == CommandResult {
+      exit_code: 1,
+      stdout: "2 specimens converted, 2 rejected. See report.txt in out2 for what was left out.\n",
+    }
+
+    for name in ["report.txt", "decisions.txt", "converted/site4.txt"] {
+      expect read_file("out2/{name}") is some(text) and read_file("out/{name}") == text
+    }
+  })
+}
+
+const deciding = "in out --decisions d.txt"
+
+test "a specimen is converted once its fits are decided" with scenarios {
+  given = "# checked against the lab book\nfile site4.txt\nspecimen C\nline low: drop\n\n"
+    + "specimen B\nline ChRM: steps NRM through 60 mT\n"
+  with_files([("in/site4.txt", site4), ("d.txt", given)], () => {
+    expect run_command(deciding)
+      == CommandResult { stdout: "4 specimens converted, 0 rejected, 2 fits decided\n" }
+    expect read_file("out/converted/site4.txt") == """
+      specimen A
+      {four_steps}line ChRM: steps NRM through 60 mT
+      specimen B
+      {four_steps}# was: line ChRM: mask d
+      line ChRM: steps NRM through 60 mT
+      plane circle: steps NRM; 40 mT
+      specimen C
+      {four_steps}line ChRM: steps 40 mT through 60 mT
+      # dropped: line low: mask 1f
+
+      # D is from the baked contact
+      specimen D
+      {four_steps}line ChRM: steps 20 mT through 60 mT
+
+      """
+    expect listed_in("out/decisions.txt") == [
+      "file site4.txt",
+      "specimen B",
+      "line ChRM: steps NRM through 60 mT",
+      "specimen C",
+      "line low: drop",
+    ]
+  })
+}
+
+test "until then, it's reported with just its undecided fits" with scenarios {
+  a = "specimen A\n{three_steps}line low: mask 0\nline high: mask 5\n"
+  b = "specimen A\n{three_steps}line high: mask 5\n"
+  given = "file a.txt\nspecimen A\nline low: drop\nfile b.txt\nspecimen A\nline high: steps 20 mT through 40 mT\n"
+  with_files(
+    [("in/a.txt", a), ("in/b.txt", b), ("in/notes.txt", "Drilled in May.\n"), ("d.txt", given)],
+    () => {
+      summary = "1 specimen converted, 1 rejected, 1 file skipped, 1 fit decided"
+      expect run_command(deciding) == left_out(summary)
+      expect read_file("out/converted/a.txt") is none
+      expect read_file("out/report.txt") == """
+        {summary}
+
+        a.txt: specimen A
+          line 6: line fit "high" isn't consecutive, and is missing 20 mT
+
+        notes.txt: skipped, because it has no specimen line
+
+        """
+      expect listed_in("out/decisions.txt").join("\n") + "\n"
+        == given.replace("drop", "drop\nline high: undecided")
+    },
+  )
+}
+
+test "fits that share a name are decided in order" with scenarios {
+  start = "specimen A\r\nstep NRM\r\nstep 20 mT\r\nstep 20 mT\r\nstep 40 mT\r\n"
+  text = "{start}line c: mask 5\r\nline c: mask 3\r\nline c: mask xyz\r\nplane p: mask 000"
+  given = "file a.txt\nspecimen A\nplane p: steps 40 mT; NRM; 20 mT #2\n"
+    + "line c: steps 20 mT #1 through 20 mT #2; NRM through 20 mT #1\nline c: drop\n"
+  with_files([("in/a.txt", text), ("d.txt", given)], () => {
+    expect run_command(deciding)
+      == CommandResult { stdout: "1 specimen converted, 0 rejected, 3 fits decided\n" }
+    expect read_file("out/converted/a.txt")
+      == start
+        + """
+          # was: line c: mask 5
+          line c: steps NRM through 20 mT #2
+          line c: steps NRM through 20 mT #1
+          # dropped: line c: mask xyz
+
+          # was: plane p: mask 000
+          plane p: steps NRM; 20 mT #2 through 40 mT
+          """.replace("\n", "\r\n")
+  })
+}
+
+fn expect_mistakes(legacy_text: Str, given: Str, lines: Str) {
+  with_files([("in/a.txt", legacy_text), ("d.txt", given)], () => {
+    expect run_command(deciding)
+      == refusal("the decisions file has mistakes, so nothing was written\n{lines}")
+    expect read_file(each("out/report.txt", "out/decisions.txt", "out/converted/a.txt")) is none
+  })
+}
+
+test "a sound fit can't be decided" with scenarios {
+  expect_mistakes(
+    "specimen A\n{three_steps}line ChRM: mask 7\nline low: mask 5\n",
+    "file a.txt\nspecimen A\nline ChRM: steps NRM through 20 mT\nline low: drop\n",
+    "  line 3: \"line ChRM: steps NRM through 20 mT\" has no rejected fit to go to: no fit of that kind and name is rejected in its specimen",
+  )
+}
+
+test "every faulty line is quoted" with scenarios {
+  expect_mistakes(
+    "specimen A\n{three_steps}line gapped: mask 5\nline backward: mask 5\nplane far: mask f\nline twice: mask 5\n",
+    """
+      file a.txt
+      specimen A
+      line gapped: steps NRM; 40 mT
+      line backward: steps 40 mT through NRM
+      plane far: steps NRM through 60 mT
+      line nowhere: drop
+      line twice: drop
+      line twice: steps NRM
+
+      """,
+    """
+        line 3: "line gapped: steps NRM; 40 mT" isn't consecutive, and is missing 20 mT
+        line 4: "line backward: steps 40 mT through NRM" has a range that runs backward
+        line 5: "plane far: steps NRM through 60 mT" names "60 mT", which isn't one of its steps
+        line 6: "line nowhere: drop" has no rejected fit to go to: no fit of that kind and name is rejected in its specimen
+        line 8: "line twice: steps NRM" has no rejected fit to go to: each one of that kind and name is already taken
+      """,
+  )
+}
+
+test "each other mistake is put in words" with scenarios {
+  expect_mistakes(
+    "specimen A\n{"step S\n".repeat(129)}line a\nline a\nline b\nline c\nspecimen B\n?\nline d\n",
+    "line a: drop\nfile\nfile a.txt\nspecimen A\nline a: drop\nline b: dorp\nline c: steps S #129\n\u{1b}[2J\n"
+      + "specimen B\nline d: undecided\nfile b.txt\nspecimen A\nline b: undecided\n",
+    """
+        line 1: "line a: drop" needs a file line and then a specimen line above it
+        line 2: "file" needs a name
+        line 5: "line a: drop" is for one of 2 rejected fits of that kind and name, and each of them needs a line
+        line 6: "line b: dorp" needs "steps" and ranges, "drop" or "undecided" after a colon
+        line 7: "line c: steps S #129" goes beyond the first 128 steps
+        line 8: "‹1b›[2J" isn't a file, a specimen, a named fit or a comment
+        line 10: "line d: undecided" can't be decided, since its specimen has a fault outside its fits
+        line 13: "line b: undecided" has no rejected fit to go to: LEGACY has no such file, or that file has no such specimen
+      """,
+  )
+}
+
+test "a decisions file has to be readable, and outside LEGACY" with scenarios {
+  with_files([("in/one", good), ("in/.d", ""), ("in/sub/d", "")], () => {
+    expect run_command(deciding) == refusal("\"d.txt\": no such file or folder")
+    expect run_command("in out --decisions {each("in/.d", "./in/sub/d")}")
+      == refusal("the decisions file has to be outside LEGACY")
+    expect read_file("out/report.txt") is none
+  })
+}
+
 test "nothing is overwritten" with scenarios {
   with_tool(() => {
     write_file("used/thesis", "mine")

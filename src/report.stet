@@ -113,9 +113,11 @@ fn problem_line(problem: Problem) -> Text {
   "  line {problem.line.number}: {describe(problem)}\n"
 }
 
+// Tabs often separate a line's columns, and would be hard to read as codes.
+pub fn quoted_line(line: [u8]) -> Text { "\"{shown(padding.trim(line).replace("\t", " "))}\"" }
+
 pub fn describe(problem: Problem) -> Text {
-  // Tabs often separate a line's columns, and would be hard to read as codes.
-  quoted = "\"{shown(padding.trim(problem.line.bytes).replace("\t", " "))}\""
+  quoted = quoted_line(problem.line.bytes)
   match problem.reason {
     :unknown_line => "{quoted} isn't a specimen, a step, a named fit or a comment"
     :before_first_specimen => "{quoted} belongs to no specimen"

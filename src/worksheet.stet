@@ -3,7 +3,7 @@
 // Names and steps are written as their own bytes, so that they can be read back or copied.
 import system
 import u128 { U128 }
-import ./convert { Problem }
+import ./convert { Decided, Decision, Problem }
 import ./legacy { Fit }
 import ./matching { Decidable, Matching, RejectedFit }
 import ./padding
@@ -25,7 +25,7 @@ pub fn Worksheet.add_file(edit self, name: Str, matching: Matching) {
   bytes = system.raw_name_bytes(name)
   if matching.specimens.is_empty() or not reads_back(bytes) { return }
   @sections.extend(concat(["\nfile ", bytes, "\n"]))
-  for specimen in matching.specimens { @add_specimen(specimen) }
+  for specimen in matching.specimens { @add_specimen(specimen, matching.decided) }
 }
 
 // Returns none if there's no fit to list.
@@ -38,7 +38,7 @@ fn reads_back(name: [u8]) -> Bool {
   not (name.has('\r') or name.has('\n') or name.trim() != name or padding.ends_in_mark(name))
 }
 
-fn Worksheet.add_specimen(edit self, specimen: Decidable) {
+fn Worksheet.add_specimen(edit self, specimen: Decidable, decided: Decided) {
   steps = if specimen.labels.is_empty() {
     concat(["It has no steps."])
   } else {
@@ -46,10 +46,12 @@ fn Worksheet.add_specimen(edit self, specimen: Decidable) {
   }
 
   @sections.extend(concat(["\nspecimen ", specimen.name, "\n# ", steps, "\n"]))
-  for rejected in specimen.fits { @add_fit(rejected, specimen.labels) }
+  for rejected in specimen.fits {
+    @add_fit(rejected, decided.get(rejected.line.number), specimen.labels)
+  }
 }
 
-fn Worksheet.add_fit(edit self, rejected: RejectedFit, labels: [Label]) {
+fn Worksheet.add_fit(edit self, rejected: RejectedFit, decision: Decision?, labels: [Label]) {
   (line, fit) = (rejected.line, rejected.fit)
   @sections.push('\n')
   for reason in convert.fit_faults(fit, labels) {
@@ -57,7 +59,22 @@ fn Worksheet.add_fit(edit self, rejected: RejectedFit, labels: [Label]) {
   }
 
   @sections.extend(concat(["# ", mask_comment(fit, labels), "\n"]))
-  @sections.extend(concat([fit.kind.name, " ", fit.name, ": undecided\n"]))
+  @sections.extend(concat([
+    fit.kind.name,
+    " ",
+    fit.name,
+    ": ",
+    decision_text(decision, labels),
+    "\n",
+  ]))
+}
+
+fn decision_text(decision: Decision?, labels: [Label]) -> List<u8> {
+  match decision {
+    none => concat(["undecided"])
+    some(:drop) => concat(["drop"])
+    some(:steps(mask)) => concat(["steps ", step_names.ranges_text(step_mask.runs(mask), labels)])
+  }
 }
 
 fn mask_comment(fit: Fit, labels: [Label]) -> List<u8> {
