@@ -20,8 +20,10 @@ type Steps = List<u8> where it.size <= 8
 type Filler = comment | blank
 type Fillers = List<Filler> where it.size <= 4
 
+type Wish = undecided | drop | steps(bits: u8)
+
 // Unless it's `unchecked`, a mask is cut down to the specimen's steps, so that many convert.
-data DrawnFit { is_line: Bool, bits: u8, is_unchecked: Bool, spelling: u8 }
+data DrawnFit { is_line: Bool, bits: u8, is_unchecked: Bool, spelling: u8, wish: Wish }
 
 data Padding { before: u8, after: u8 }
 
@@ -48,6 +50,15 @@ pub data DrawnFile {
   has_last_ending: Bool,
 }
 
+// What the user would say of a fit if it were rejected, and what its line would then become.
+data Choice {
+  title: Text,
+  given: Text,   // as it's typed
+  listed: Text,  // as the worksheet gives it
+  comment: Text = "",
+  fit_line: Text = "",
+}
+
 // One line as it's written, what it becomes, and what the report has to say of it.
 data Row {
   legacy: Text,
@@ -55,7 +66,8 @@ data Row {
   faults: List<Text>,
   fault_at_end: Text? = none,  // what's said instead, if its last byte is the file's
   filler: Filler? = none,
-  owner: Text? = none,  // the name of the specimen that it belongs to
+  owner: Text? = none,     // the name of the specimen that it belongs to
+  choice: Choice? = none,  // only a fit has one
 }
 
 pub data ModelFile {
@@ -66,6 +78,9 @@ pub data ModelFile {
   converted_count: Int,
   rejected_count: Int,
   is_skipped: Bool,
+  decided_count: Int,
+  decisions: List<u8>,  // its part of the decisions file
+  listed: List<u8>,     // its part of the worksheet, without comments or blank lines
 }
 
 fn pick(choices: [Text], number: u8) -> Text { choices[Int(number) % choices.size] }
@@ -89,6 +104,16 @@ fn Row.padded(self, padding: Padding, ending: Str) -> Row {
     legacy: "{before}{@legacy}{after}{ending}",
     converted: "{before}{@converted}{after}{ending}",
     fault_at_end: if after.is_empty() { @fault_at_end } else { none },
+    choice: @choice.map(choice => Choice {
+      ..choice,
+      given: "{before}{choice.given}{after}{ending}",
+      comment: choice.comment.replace("\n", ending),
+      fit_line: if choice.fit_line.is_empty() {
+        ""
+      } else {
+        "{before}{choice.fit_line}{after}{ending}"
+      },
+    }),
   }
 }
 
@@ -108,7 +133,7 @@ fn DrawnFit.row(self, labels: [Text]) -> Row {
   hex = pick([mask.hex(1), "0x{mask.hex(32)}", "0X{mask.hex(40).upper_ascii()}"], @spelling)
   legacy = "{kind} high T: mask {hex}"
   title = "{kind} fit \"high T\""
-  var row = copied(legacy)
+  var row = Row { ..copied(legacy), choice: @wish.choice("{kind} high T", legacy, labels) }
   if hex.size < 32 {
     row.fault_at_end =
       "{title} may be cut off: the file ends in its mask, which has fewer than 32 digits"
@@ -131,6 +156,10 @@ fn DrawnFit.row(self, labels: [Text]) -> Row {
   }
 
   if not faults.is_empty() { return Row { ..row, faults } }
+  Row { ..row, converted: "{kind} high T: steps {ranges_of(chosen, labels)}" }
+}
+
+fn ranges_of(chosen: [Int], labels: [Text]) -> Text {
   var ranges = ""
   for step in chosen {
     if not chosen.has(step - 1) {
@@ -140,7 +169,38 @@ fn DrawnFit.row(self, labels: [Text]) -> Row {
     }
   }
 
-  Row { ..row, converted: "{kind} high T: steps {ranges}" }
+  ranges
+}
+
+fn undecided(title: Str) -> Choice {
+  Choice { title, given: "{title}: undecided", listed: "{title}: undecided" }
+}
+
+fn Wish.choice(self, title: Str, legacy: Str, labels: [Text]) -> Choice {
+  if self is :undecided { return undecided(title) }
+  bits = if self is :steps(drawn) { Int(drawn) } else { 0 }
+  var chosen = List.filled_by(labels.size, step => step).filter(step => (bits >> step) & 1 == 1)
+  if chosen.is_empty() {
+    line = "{title}: drop"
+    return Choice { title, given: line, listed: line, comment: "# dropped: {legacy}\n\n" }
+  }
+
+  if title.starts_with("line") {
+    chosen = List.filled_by(chosen[chosen.size - 1] - chosen[0] + 1, at => chosen[0] + at)
+  }
+
+  // The steps are typed one at a time and backward, and then again as ranges if the draw is odd.
+  ranges = ranges_of(chosen, labels)
+  typed = chosen.reversed().map(step => labels[step]).join(" ;")
+    + if bits % 2 == 1 { "; {ranges}" } else { "" }
+  line = "{title}: steps {ranges}"
+  Choice {
+    title,
+    given: "{title} :steps {typed}",
+    listed: line,
+    comment: "# was: {legacy}\n",
+    fit_line: line,
+  }
 }
 
 fn Extra.row(self) -> Row {
@@ -158,7 +218,10 @@ fn Extra.row(self) -> Row {
     ])
     :wide_mask => {
       text = "plane W: mask 1{"0".repeat(31)}1"
-      copied(text, ["plane fit \"W\" has no hex mask of at most 128 bits, in \"{text}\""])
+      Row {
+        ..copied(text, ["plane fit \"W\" has no hex mask of at most 128 bits, in \"{text}\""]),
+        choice: Wish.drop.choice("plane W", text, []),
+      }
     }
   }
 }
@@ -194,6 +257,14 @@ fn Encoding.bytes(self, text: Str) -> List<u8> {
   }
 }
 
+pub fn DrawnFile.with_only_fit_faults(self) -> DrawnFile {
+  named = min(@blocks.size, specimen_names.size - 1)
+  DrawnFile {
+    ..self,
+    blocks: List.filled_by(named, at => Block { ..@blocks[at], name: u8(at), extra: none }),
+  }
+}
+
 fn DrawnFile.rows(self) -> List<Row> {
   var top = filler_rows(@opening, "opening")
   if @has_stray_line {
@@ -222,13 +293,43 @@ fn DrawnFile.rows(self) -> List<Row> {
     edit last = rows[rows.size - 1]
     last.legacy = last.legacy.trim_suffix(pick(line_endings, block.ending))
     last.converted = last.converted.trim_suffix(pick(line_endings, block.ending))
+    if edit last.choice is some(choice) {
+      choice.fit_line = choice.fit_line.trim_suffix(pick(line_endings, block.ending))
+    }
+
     if last.fault_at_end is some(fault) { last.faults = [fault] }
   }
 
   rows
 }
 
-pub fn DrawnFile.model(self, number: Int) -> ModelFile {
+// Carries out the choices for the rejected fits of specimens with no other faults. Returns their
+// lines for the decisions file and for the worksheet, and the specimen of each fit that's decided.
+fn decide(edit rows: List<Row>, is_deciding: Bool) -> (Text, Text, List<Text>) {
+  barred = rows
+    .filter(row => row.choice is none and not row.faults.is_empty())
+    .filter_map(row => row.owner)
+  var given = "", listed = "", decided = List<Text>(), above: Text? = none
+  for edit row in rows {
+    (some(owner), some(drawn)) = (copy row.owner, copy row.choice) else continue
+    if row.faults.is_empty() or barred.has(owner) { continue }
+    if above != owner { listed.add("specimen {owner}\n") }
+    above = owner
+
+    choice = if is_deciding { drawn } else { undecided(drawn.title) }
+    given.add("specimen {owner}\r{choice.given}")
+    listed.add("{choice.listed}\n")
+    if not choice.comment.is_empty() {
+      row.converted = choice.comment + choice.fit_line
+      row.faults = []
+      decided.push(owner)
+    }
+  }
+
+  (given, listed, decided)
+}
+
+pub fn DrawnFile.model(self, number: Int, is_deciding: Bool) -> ModelFile {
   file_name = "{pick(file_name_starts, @name_start)}{number}"
   var legacy = "", converted = "", strays = "", sections = ""
   var faults = Map<Text, Text>(), rewritten = Map<Text, Text>()
@@ -240,6 +341,7 @@ pub fn DrawnFile.model(self, number: Int) -> ModelFile {
     rows[0].converted = rows[0].converted.trim_prefix(mark)
   }
 
+  (given, worksheet, decided) = decide(edit rows, is_deciding)
   for at, row in rows {
     legacy.add(row.legacy)
     listed = row.faults.map(fault => "  line {at + 1}: {fault}\n").join("")
@@ -280,5 +382,12 @@ pub fn DrawnFile.model(self, number: Int) -> ModelFile {
     converted_count,
     rejected_count: faults.size - converted_count,
     is_skipped,
+    decided_count: decided.count(name => faults[name].is_empty()),
+    decisions: @encoding.bytes("file {file_name}\n{given}"),
+    listed: if worksheet.is_empty() {
+      []
+    } else {
+      @encoding.bytes("file {file_name}\n{worksheet}").replace(mark, "")
+    },
   }
 }

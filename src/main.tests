@@ -60,13 +60,17 @@ test "what can't be converted is reported, and the rest is converted" with scena
   })
 }
 
-test "an untidy folder gives just what the model does" (drawn: [DrawnFile; 3]) with scenarios {
-  files = List.filled_by(drawn.size, at => drawn[at].model(at)).sorted_by(file => file.name)
+fn check_against_model(drawn: [DrawnFile], is_deciding: Bool) {
+  files =
+    List.filled_by(drawn.size, at => drawn[at].model(at, is_deciding)).sorted_by(file => file.name)
   converted = files.sum(file => file.converted_count).with_noun("specimen")
   skipped = files.count(file => file.is_skipped)
   sections = files.map(file => file.sections).join("")
   var summary = "{converted} converted, {files.sum(file => file.rejected_count)} rejected"
   if skipped > 0 { summary.add(", {skipped.with_noun("file")} skipped") }
+  decided = files.sum(file => file.decided_count)
+  if decided > 0 { summary.add(", {decided.with_noun("fit")} decided") }
+  listed = files.map(file => file.listed).join("")
 
   scenarios.run(main, autostart: false, () => {
     for file in files { write_file("in/{file.name}", file.legacy) }
@@ -75,13 +79,43 @@ test "an untidy folder gives just what the model does" (drawn: [DrawnFile; 3]) w
       return
     }
 
-    expect run_command("in out").exit_code == if sections.is_empty() { 0 } else { 1 }
-    expect read_file("out/report.txt") == "{summary}\n{sections}"
-    for file in files {
-      expect read_file_bytes("out/converted/{file.name}") == file.converted
-      expect read_file_bytes("in/{file.name}") == file.legacy
+    // The second run is given the first one's worksheet, and has to leave the same.
+    write_file("d", files.reversed().map(file => file.decisions).join(""))
+    runs = [
+      ("out", if is_deciding { " --decisions d" } else { "" }),
+      ("again", " --decisions out/decisions.txt"),
+    ]
+    for (out, option) in runs.first_items(if listed.is_empty() { 1 } else { 2 }) {
+      expect run_command("in {out}{option}").exit_code == if sections.is_empty() { 0 } else { 1 }
+      expect read_file("{out}/report.txt") == "{summary}\n{sections}"
+      expect read_file_bytes("{out}/decisions.txt").map(text => without_comments(text))
+        == if listed.is_empty() { none } else { listed }
+      for file in files {
+        expect read_file_bytes("{out}/converted/{file.name}") == file.converted
+        expect read_file_bytes("in/{file.name}") == file.legacy
+      }
     }
   })
+}
+
+fn without_comments(worksheet: [u8]) -> List<u8> {
+  worksheet.split('\n')
+    .filter(line => not line.is_empty() and not line.starts_with("#"))
+    .map(line => concat([line, "\n"]))
+    .join("")
+}
+
+test "an untidy folder gives just what the model does" (drawn: [DrawnFile; 3]) with scenarios {
+  check_against_model(drawn, is_deciding: false)
+}
+
+test "so does one with decisions" (drawn: [DrawnFile; 3]) with scenarios {
+  check_against_model(drawn, is_deciding: true)
+}
+
+// Repeated names and other faults are so common in a drawn file that few fits could be decided.
+test "so does one whose faults are all in its fits" (drawn: [DrawnFile; 3]) with scenarios {
+  check_against_model(drawn.map(file => file.with_only_fit_faults()), is_deciding: true)
 }
 
 test "anything that's left out is enough for exit code 1" with scenarios {
@@ -425,6 +459,50 @@ test "each other mistake is put in words" with scenarios {
   )
 }
 
+test "a file whose name can't be written takes no decisions, even by a name that's like it"
+    with scenarios {
+  with_files(
+    [
+      ("in/a", gapped),
+      ("in/a ", gapped),
+      ("in/a\u{1a}", gapped),
+      ("d.txt", "file a \nspecimen B\nline L: drop\n"),
+    ],
+    () => {
+      expect run_command(deciding) == left_out("1 specimen converted, 2 rejected, 1 fit decided")
+      expect read_file("out/converted/a") is not none
+      expect listed_in("out/decisions.txt") == ["file a", "specimen B", "line L: drop"]
+    },
+  )
+}
+
+test "whatever a fit's line holds, its worksheet can be given back" (picks: [u8; 12])
+    with scenarios {
+  pieces = [
+    "",
+    " ",
+    "\t",
+    ":",
+    "#",
+    ";",
+    "\u{1a}",
+    "\u{feff}",
+    "\u{b}",
+    "\u{c}",
+    "x",
+    "mask 1",
+    "\r",
+  ]
+  odd = picks.map(pick => pieces[Int(pick) % pieces.size])
+  text = "specimen {odd[0..2].join("")}A{odd[2..4].join("")}\nstep {odd[4]}S{odd[5]}\nline {odd[6..8].join("")}L{odd[8..].join("")}"
+  with_files([("in/one", text)], () => {
+    first = run_command("in out")
+    if read_file("out/decisions.txt") is none { return }
+    expect run_command("in again --decisions out/decisions.txt").exit_code == first.exit_code
+    expect read_file("again/report.txt") == read_file("out/report.txt")
+  })
+}
+
 test "a decisions file has to be readable, and outside LEGACY" with scenarios {
   with_files([("in/one", good), ("in/.d", ""), ("in/sub/d", "")], () => {
     expect run_command(deciding) == refusal("\"d.txt\": no such file or folder")
@@ -470,6 +548,12 @@ test "whatever fails, OUT is whole or absent" with scenarios {
   with_tool(() => {
     write_file("in/two", good)
     check_all_or_nothing("in out")
+  })
+}
+
+test "so it is with decisions and a worksheet" with scenarios {
+  with_files([("in/one", gapped), ("d.txt", "file one\nspecimen B\nline L: drop\n")], () => {
+    check_all_or_nothing(deciding)
   })
 }
 
