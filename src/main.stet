@@ -85,11 +85,12 @@ fn convert_folder(folder: Path, out: Path, decisions_file: Path?) -> Report {
 }
 
 fn read_decisions(path: Path, folder: Path) -> List<u8> {
+  written = io.read(path)  // This comes first, since it says best what's wrong with a path.
   if io.is_within(path, folder) {
     fail error.other("the decisions file has to be outside LEGACY")
   }
 
-  io.read(path)
+  written
 }
 
 // True of what other programs leave in a folder, such as .DS_Store and .git.

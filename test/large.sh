@@ -27,3 +27,27 @@ test "$(grep -c 'is missing 120 mT$' out/report.txt)" = 5000
 # Each specimen is on exactly one side.
 cat in/* | grep -o 'specimen [ST][0-9]*$' | sort > before
 cat out/converted/* out/report.txt | grep -o 'specimen [ST][0-9]*$' | sort | cmp - before
+
+# The worksheet is filled in, and every specimen converts.
+test "$(grep -c '^line L: undecided$' out/decisions.txt)" = 5000
+sed 's/^line L: undecided$/line L: steps 121 mT through 127 mT; 0 mT through 120 mT/' out/decisions.txt > filled
+test "$("$PROGRAM" in decided --decisions filled)" = '21,000 specimens converted, 0 rejected, 5,000 fits decided'
+test "$(grep -c '^line L: steps 0 mT through 127 mT$' decided/converted/large)" = 20000
+test "$(grep -c '^# was: line L: mask 7eff' decided/converted/large)" = 5000
+
+# One specimen has 100,000 rejected fits, and half of them share a name.
+mkdir crowded
+awk 'BEGIN {
+  print "specimen A\nstep NRM"
+  for (fit = 0; fit < 50000; fit++) print "line L: mask 0\nline L" fit ": mask 0"
+}' > crowded/site
+{ printf 'file site\nspecimen A\n'; sed -n 's/mask 0/drop/p' crowded/site; } > drops
+test "$("$PROGRAM" crowded dropped --decisions drops)" = '1 specimen converted, 0 rejected, 100,000 fits decided'
+
+# In a folder without that specimen, each of those lines is a mistake.
+code=0
+"$PROGRAM" in mistaken --decisions drops 2> errors || code=$?
+test "$code" = 2
+test "$(grep -c 'has no rejected fit to go to' errors)" = 100000
+test ! -e mistaken
+test ! -e .partial-tree-of-mistaken

@@ -30,7 +30,7 @@ code=0
 test "$code" = 2
 grep -qF 'OUT has to be a new or empty folder' errors
 
-"$PROGRAM" --help | grep -qF 'usage: demag-ranges LEGACY OUT'
+"$PROGRAM" --help | grep -qF 'usage: demag-ranges [options] LEGACY OUT'
 
 # Of hidden names, only files with specimens count, and links that lead to them inside the folder.
 mkdir hidden hidden/.store
@@ -49,3 +49,24 @@ ln -s .loop hidden/.loop
 "$PROGRAM" hidden found > printed 2> errors
 test "$(cat printed errors)" = '3 specimens converted, 0 rejected'
 test "$(ls -A found/converted | LC_ALL=C sort | tr '\n' ' ')" = '.absolute .git .relative '
+
+# A file whose name isn't UTF-8 takes decisions, which can't come from LEGACY by way of a link.
+mkdir gapped
+printf 'specimen A\nstep 100 \260C\nline L: mask 0\n' > "gapped/$latin1_name"
+printf 'file %s\nspecimen A\nline L: steps 100 \260C\n' "$latin1_name" > choices
+test "$("$PROGRAM" gapped decided --decisions choices)" = '1 specimen converted, 0 rejected, 1 fit decided'
+LC_ALL=C sed '/^#/d; /^$/d' decided/decisions.txt | cmp - choices
+
+mv choices gapped/.choices
+ln -s gapped/.choices choices
+for unusable in choices hidden; do
+  code=0
+  "$PROGRAM" gapped refused --decisions "$unusable" 2> errors || code=$?
+  test "$code" = 2
+  test ! -e refused
+done
+
+code=0
+"$PROGRAM" gapped refused --decisions nowhere/choices 2> errors || code=$?
+test "$code" = 2
+test "$(cat errors)" = 'demag-ranges: "nowhere/choices": no such file or folder'
