@@ -1,5 +1,6 @@
 // Rewrites each specimen of a legacy file, or finds all that's wrong with it.
 import u128 { U128 }
+import ./decision_rules
 import ./decisions { FitLine }
 import ./fits
 import ./layout
@@ -44,6 +45,7 @@ pub data Outcome { conversion: Conversion, matching: Matching }
 pub fn from_bytes(bytes: [u8], given: [FitLine] = []) -> Outcome {
   spec lines = layout.file_lines(bytes)
   claim result.conversion == file(legacy.parse(bytes), result.matching.decided)
+  claim identical(result.matching, matching.file(legacy.parse(bytes), given))
 
   // The name on a `specimen` line is on one side, just once, and no other name is on either.
   claim every name: [u8] {
@@ -72,6 +74,17 @@ pub fn from_bytes(bytes: [u8], given: [FitLine] = []) -> Outcome {
         and not result.matching.decided.has(lines.size)
         and not layout.has_any_specimen(lines[at + 1..]) {
       every specimen in result.conversion.converted { layout.specimen_name(line) != specimen.name }
+    }
+  }
+
+  // A fit only differs from its mask, or is dropped, as the user decided for that very fit.
+  claim every specimen in legacy.parse(bytes).specimens {
+    every entry in specimen.entries {
+      every line in entry.lines {
+        if result.matching.decided.get(line.number) is some(decision) {
+          decision_rules.was_decided(given, specimen, line.number, decision)
+        }
+      }
     }
   }
 
@@ -117,6 +130,27 @@ pub fn from_bytes(bytes: [u8], given: [FitLine] = []) -> Outcome {
     }
   } by {
     rules.cut_entry_is_unsound(lines, entry, decided)
+  }
+
+  prove every specimen in parsed.specimens {
+    every entry in specimen.entries {
+      every line in entry.lines {
+        if decided.get(line.number) is some(decision) {
+          decision_rules.was_decided(given, specimen, line.number, decision)
+        }
+      }
+    }
+  } by {
+    spec decision = decided.get(line.number) else :drop
+    prove every owner in parsed.specimens {
+      if decision_rules.was_decided(given, owner, line.number, decision) {
+        owner.name == specimen.name
+      }
+    } by {
+      decision_rules.decision_stays_in_its_specimen(
+        lines, given, owner, entry, line.number, decision,
+      )
+    }
   }
 
   conversion = file(parsed, decided)
@@ -189,9 +223,7 @@ pub fn file(file: legacy.File, decided: Decided = Map()) -> Conversion {
 
     (bytes, problems) = rewrite_specimen(specimen, decided)
     if problems.is_empty() {
-      decided_count = specimen.entries[0].lines.count(
-        line => line.content is :fit(_) and decided.has(line.number)
-      )
+      decided_count = count_decided(specimen, decided)
       converted.push(Converted { name: specimen.name, bytes, decided_count })
     } else {
       rejected.push(Rejected { name: specimen.name, problems })
@@ -199,6 +231,12 @@ pub fn file(file: legacy.File, decided: Decided = Map()) -> Conversion {
   }
 
   Conversion { heading, stray_lines, converted, rejected }
+}
+
+fn count_decided(specimen: Specimen, decided: Decided) -> Int {
+  specimen.entries.sum(
+    entry => entry.lines.count(line => line.content is :fit(_) and decided.has(line.number))
+  )
 }
 
 // Returns the converted file, or none if no specimen would be in it.

@@ -1,6 +1,8 @@
 // Reads the file that --decisions names, whose lines are laid out as a legacy file's are. Reading
 // never fails: a line that makes no sense is kept, to be quoted with the other mistakes.
+import ./decision_layout
 import ./fits { Kind }
+import ./layout
 import ./legacy
 import ./padding
 
@@ -18,12 +20,32 @@ pub type Decisions {
   pub readonly flaws: Map<Int, Flaw>,  // the other lines that can't be used, by their numbers
   by_file: Map<List<u8>, List<FitLine>>,
 }
+  claim every line in @fit_lines { @by_file.has(line.file) }
+  claim every name, own in @by_file { own == @fit_lines.filter(line => line.file == name) }
 
 pub fn parse(bytes: [u8]) -> Decisions {
+  claim decision_layout.are_fit_lines_of(layout.file_lines(bytes), result.fit_lines)
+  claim if bytes.is_empty() { result.fit_lines.is_empty() }
+
   lines = legacy.file_lines(bytes)
   var fit_lines = List<FitLine>(), flaws = Map<Int, Flaw>()
   var file_above: [u8]? = none, specimen_above: [u8]? = none
   for index, line in lines {
+    invariant file_above == decision_layout.last_file(lines[..index])
+    invariant specimen_above == decision_layout.last_specimen(lines[..index])
+    invariant every found in fit_lines {
+      decision_layout.is_line_of(lines, found) and found.number <= index
+    }
+
+    invariant every j in 0..fit_lines.size {
+      every i in 0..j { fit_lines[i].number < fit_lines[j].number }
+    }
+
+    invariant every at in 0..index {
+      not decision_layout.is_fit_line(lines, at)
+        or any found in fit_lines { found.number == at + 1 }
+    }
+
     number = index + 1
     (keyword, rest) = legacy.cut_word(padding.trim(line))
     match legacy.parse_line(line) {
@@ -52,9 +74,15 @@ pub fn parse(bytes: [u8]) -> Decisions {
 }
 
 // The fits' lines for one legacy file, in order. `name` is its bytes on the disk.
-pub fn Decisions.for_file(self, name: [u8]) -> List<FitLine> { @by_file.get(name) else [] }
+pub fn Decisions.for_file(self, name: [u8]) -> List<FitLine> {
+  claim result == @fit_lines.filter(line => line.file == name)
+
+  @by_file.get(name) else []
+}
 
 fn parse_wish(details: [u8]) -> Wish {
+  claim decision_layout.says_wish(details, result)
+
   text = details.trim()
   if text == "drop".bytes { return :drop }
   if text == "undecided".bytes { return :undecided }

@@ -231,6 +231,23 @@ pub proof fn entry_has_no_note(lines: [List<u8>], entry: Entry) {
   }
 }
 
+// No line is in two entries, since each stops short of the next `specimen` line.
+pub proof fn line_has_one_entry(lines: [List<u8>], a: Entry, b: Entry, number: Int) {
+  require begins_entry_of(lines, a) and any line in a.lines { line.number == number }
+  require begins_entry_of(lines, b) and any line in b.lines { line.number == number }
+  claim a.name == b.name
+
+  prove specimen_name(lines[start_of(a)]) == a.name and specimen_name(lines[start_of(b)]) == b.name
+
+  if start_of(a) < start_of(b) {
+    prove a.lines[start_of(b) - start_of(a)].content is :specimen(_)
+  }
+
+  if start_of(b) < start_of(a) {
+    prove b.lines[start_of(a) - start_of(b)].content is :specimen(_)
+  }
+}
+
 // An entry's notes and first line are the file's, byte for byte.
 pub proof fn entry_has_its_notes(lines: [List<u8>], entry: Entry) {
   require begins_entry_of(lines, entry)

@@ -6,6 +6,7 @@ import file_trees { TreeWriter }
 import io
 import system
 import ./convert
+import ./decision_layout
 import ./decisions { Decisions }
 import ./layout
 import ./legacy
@@ -42,6 +43,17 @@ fn convert_folder(folder: Path, out: Path, decisions_file: Path?) -> Report {
           == all.filter(name => not name.starts_with("."))
         and (every name in passed { passed.count_of(name) <= all.count_of(name) })
         and every name in all { passed.has(name) or is_ignored(folder, name) returned true }
+    }
+  }
+
+  // The decisions are those in the named file, and there are none without one.
+  claim before convert_files(_, _, used, _) {
+    if decisions_file is some(path) {
+      any read_decisions(named, _) returned all {
+        named == path and decision_layout.are_fit_lines_of(layout.file_lines(all), used.fit_lines)
+      }
+    } else {
+      used.fit_lines.is_empty()
     }
   }
 
@@ -85,6 +97,10 @@ fn convert_folder(folder: Path, out: Path, decisions_file: Path?) -> Report {
 }
 
 fn read_decisions(path: Path, folder: Path) -> List<u8> {
+  claim if succeeds {
+    io.read(path, _) returned result and io.is_within(path, folder) returned false
+  }
+
   written = io.read(path)  // This comes first, since it says best what's wrong with a path.
   if io.is_within(path, folder) {
     fail error.other("the decisions file has to be outside LEGACY")
@@ -133,7 +149,7 @@ data Findings { report: Report, worksheet: Worksheet, mistakes: Mistakes }
 
 fn convert_files(folder: Path, names: [Text], given: Decisions, edit tree: TreeWriter) -> Report {
   claim if succeeds {
-    every name in names { convert_file(folder, name, _, _, _) returned _ }
+    every name in names { convert_file(folder, name, given, _, _) returned _ }
   }
 
   claim if succeeds {
@@ -169,6 +185,11 @@ fn convert_file(
   }
 
   claim after io.read returned all { convert.from_bytes(all, _) called }
+
+  // It gets the decisions that name it, and no other file's.
+  claim before convert.from_bytes(_, own) {
+    own == given.fit_lines.filter(line => line.file == system.raw_name_bytes(name))
+  }
 
   // The result goes to both the report and the new folder, and just once.
   claim after convert.from_bytes returned found {

@@ -1,9 +1,11 @@
 // Finds the fits of a legacy file that the user can decide, and gives each decision to its fit.
 import ./convert { Decided, Decision }
+import ./decision_rules
 import ./decisions { FitLine }
 import ./fits
 import ./legacy { Content, Entry, Fit, Line, Specimen }
 import ./named_ranges { RangeError }
+import ./rules
 import ./step_names { Label }
 
 pub data RejectedFit { line: Line, fit: Fit }
@@ -32,6 +34,33 @@ pub data Matching {
 
 // `given` are the lines of the decisions file that name this file.
 pub fn file(file: legacy.File, given: [FitLine] = []) -> Matching {
+  // A fit is only replaced or dropped as the user decided, for that very fit.
+  claim every number, decision in result.decided {
+    any specimen in file.specimens {
+      decision_rules.was_decided(given, specimen, number, decision)
+    }
+  }
+
+  // Each line that names one of the specimens is judged by the rules, and no other line is judged.
+  claim every specimen in file.specimens {
+    every at in 0..decision_rules.lines_for(given, specimen).size {
+      any line in result.judged { decision_rules.is_judgment_of(given, specimen, at, line) }
+    }
+  }
+
+  claim every line in result.judged {
+    any specimen in file.specimens {
+      any at in 0..decision_rules.lines_for(given, specimen).size {
+        decision_rules.is_judgment_of(given, specimen, at, line)
+      }
+    }
+  }
+
+  // No decision is passed over.
+  claim every line in result.judged {
+    if line.verdict is :decides(number, _) { result.decided.has(number) }
+  }
+
   by_specimen = given.group_by(line => copy line.specimen)
   var specimens = List<Decidable>(), judged = List<Judged>()
   for specimen in file.specimens {
@@ -59,6 +88,14 @@ pub fn file(file: legacy.File, given: [FitLine] = []) -> Matching {
 }
 
 fn decided_by(judged: [Judged]) -> Decided {
+  claim every number, decision in result {
+    any line in judged { line.verdict == :decides(number, decision) }
+  }
+
+  claim every line in judged {
+    if line.verdict is :decides(number, _) { result.has(number) }
+  }
+
   var decided: Decided = Map()
   for line in judged {
     if line.verdict is :decides(fit_number, decision) { decided[fit_number] = decision }
@@ -69,10 +106,44 @@ fn decided_by(judged: [Judged]) -> Decided {
 
 // A specimen's lines of one kind and name go to its rejected fits of that kind and name, in order.
 fn judge_lines(given: [FitLine], rejected: [RejectedFit], labels: [Label]) -> List<Judged> {
+  claim result.size == given.size
+  claim every at, line in result {
+    line.number == given[at].number
+      and decision_rules.is_verdict_on(
+        given[at],
+        decision_rules.target_of(given, at, rejected),
+        labels,
+        line.verdict,
+      )
+  }
+
   namesakes = rejected.group_by(each => title(each.fit.kind, each.fit.name))
   var totals = Map<Title, Int>(), seen = Map<Title, Int>(), judged = List<Judged>()
-  for line in given { totals.increment(title(line.kind, line.name)) }
-  for line in given {
+  for at, line in given {
+    invariant every key: Title {
+      (totals.get(key) else 0)
+        == given[..at].count(each => each.kind == key.kind and each.name == key.name)
+    }
+
+    totals.increment(title(line.kind, line.name))
+  }
+
+  for at, line in given {
+    invariant every other: Title {
+      (seen.get(other) else 0)
+        == given[..at].count(each => each.kind == other.kind and each.name == other.name)
+    }
+
+    invariant judged.size == at and every done, each in judged {
+      each.number == given[done].number
+        and decision_rules.is_verdict_on(
+          given[done],
+          decision_rules.target_of(given, done, rejected),
+          labels,
+          each.verdict,
+        )
+    }
+
     key = title(line.kind, line.name)
     place = seen.get(key) else 0
     seen.increment(key)
@@ -82,6 +153,15 @@ fn judge_lines(given: [FitLine], rejected: [RejectedFit], labels: [Label]) -> Li
       :refused(:no_fit)
     }
 
+    spec own = rejected.filter(each => each.fit.kind == line.kind and each.fit.name == line.name)
+    prove own == rejected.filter(each => title(each.fit.kind, each.fit.name) == key)
+    prove (namesakes.get(key) else []) == own
+    prove decision_rules.is_verdict_on(
+      line,
+      decision_rules.target_of(given, at, rejected),
+      labels,
+      verdict,
+    )
     judged.push(Judged { number: line.number, verdict })
   }
 
@@ -100,6 +180,9 @@ fn judge_line(
   namesakes: [RejectedFit],
   labels: [Label],
 ) -> Verdict {
+  spec due = if line_count < namesakes.size { none } else { namesakes.get(place) }
+  claim decision_rules.is_verdict_on(line, due, labels, result)
+
   if line_count < namesakes.size { return :refused(:too_few(namesakes.size)) }
   target = namesakes.get(place) else return :refused(:taken)
   match line.wish {
@@ -114,6 +197,8 @@ fn judge_line(
 }
 
 fn rejected_fits(entry: Entry) -> List<RejectedFit> {
+  claim result == decision_rules.rejected_in(entry)
+
   step_count = entry.lines.count(line => line.content is :step(_))
   entry.lines.filter_map(line => if line.content is :fit(fit) and not is_accepted(fit, step_count) {
     RejectedFit { line, fit }
@@ -123,10 +208,14 @@ fn rejected_fits(entry: Entry) -> List<RejectedFit> {
 }
 
 fn is_accepted(fit: Fit, step_count: Size) -> Bool {
+  claim result == rules.is_sound_fit(fit, step_count)
+
   fit.mask is :bits(mask) and fits.judge(fit.kind, mask, step_count) is :accepted(_)
 }
 
 fn has_other_faults(specimen: Specimen) -> Bool {
+  claim result == not decision_rules.has_only_fit_faults(specimen)
+
   specimen.entries.size > 1 or specimen.entries[0].lines.any(line => is_other_fault(line.content))
 }
 

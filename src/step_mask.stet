@@ -47,8 +47,16 @@ pub fn is_chosen(mask: U128, step: Position) -> Bool {
 
 // Returns the mask with a run's steps chosen too.
 pub fn with_run(mask: U128, run: Run) -> U128 {
+  claim every step in 0..width {
+    chooses(result, step) == (chooses(mask, step) or run.first <= step <= run.last)
+  }
+
   var wider = mask
   for step in run.first..run.last + 1 {
+    invariant every each in 0..width {
+      chooses(wider, each) == (chooses(mask, each) or run.first <= each < step)
+    }
+
     if step < 64 { wider.low |= 1 << step } else { wider.high |= 1 << (step - 64) }
   }
 
