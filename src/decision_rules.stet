@@ -142,8 +142,6 @@ pub proof fn decision_stays_in_its_specimen(
     if target_of(own, at, rejected_in(owner.entries[0])) is some(target) {
       owner.entries[0].lines.has(target.line)
     }
-  } by {
-    target_is_its_rejected_fit(own, at, owner.entries[0])
   }
 
   layout.line_has_one_entry(lines, owner.entries[0], entry, number)

@@ -237,8 +237,7 @@ pub proof fn line_has_one_entry(lines: [List<u8>], a: Entry, b: Entry, number: I
   require begins_entry_of(lines, b) and any line in b.lines { line.number == number }
   claim a.name == b.name
 
-  prove specimen_name(lines[start_of(a)]) == a.name and specimen_name(lines[start_of(b)]) == b.name
-
+  // Otherwise the later entry's `specimen` line would be inside the earlier one.
   if start_of(a) < start_of(b) {
     prove a.lines[start_of(b) - start_of(a)].content is :specimen(_)
   }

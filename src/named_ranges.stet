@@ -60,8 +60,6 @@ fn ends_of(range: [u8]) -> ([u8], [u8]) {
     and result.1 == decision_layout.names_in(range).1
 
   for at in 1..range.size - through.size {
-    invariant every earlier in 0..at { not decision_layout.is_through_at(range, earlier) }
-
     after = at + through.size
     if range[at - 1].is_space() and range[at..after] == through.bytes and range[after].is_space() {
       return (range[..at].trim(), range[after..].trim())

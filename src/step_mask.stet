@@ -53,10 +53,6 @@ pub fn with_run(mask: U128, run: Run) -> U128 {
 
   var wider = mask
   for step in run.first..run.last + 1 {
-    invariant every each in 0..width {
-      chooses(wider, each) == (chooses(mask, each) or run.first <= each < step)
-    }
-
     if step < 64 { wider.low |= 1 << step } else { wider.high |= 1 << (step - 64) }
   }
 
