@@ -2,7 +2,8 @@
 
 Converts a folder of legacy paleomagnetism files, whose fits choose their demagnetization steps by
 128-bit hex masks, into files with named ranges such as `NRM through 60 mT`. A specimen that can't
-be converted goes into a report instead.
+be converted goes into a report instead, and you can [decide its fits](#deciding-rejected-fits)
+without editing the legacy files.
 
 Build it with `stet build`, which writes tmp/main. Then name the legacy folder and a new one:
 
@@ -20,8 +21,8 @@ Build it with `stet build`, which writes tmp/main. Then name the legacy folder a
       line 14: line fit "ChRM" isn't consecutive, and is missing 20 mT
 
 It exits with 0 if everything was converted, 1 if the report lists something, and 2 if the run
-couldn't be finished. If only its last message can't be printed, the folder is whole and the code is
-101, or 141 for a closed pipe.
+couldn't be finished or your decisions have a mistake. If only its last message can't be printed, the
+folder is whole and the code is 101, or 141 for a closed pipe.
 
 It needs about six times as much memory as its largest file, or more if the lines are short: 13 times
 for steps with no measurements, and 27 for a table of numbers. Every file is read whole, even a
@@ -49,10 +50,46 @@ A specimen is rejected whole if a line fit has gaps, if a mask is empty, isn't v
 the last step, or if one of its lines can't be understood. The report gives every reason.
 
 It's also rejected if the file's very last byte is a digit of a mask, and that mask has fewer than
-32 digits, since the file may have been cut off. If it's whole, add a line ending after the mask.
+32 digits, since the file may have been cut off. If it's whole, decide that fit.
 
 A file whose name begins with a dot is converted like any other if it has a `specimen` line. Anything
 else with such a name, such as `.DS_Store` or `.git`, is ignored.
+
+## Deciding rejected fits
+
+You can decide any rejected fit of a specimen whose faults are all in its fits. A run that meets one
+writes a worksheet, decisions.txt, which lists each as `undecided`. Its comments give the specimen's
+steps, the fit's faults and the steps that its mask did choose. Fill it in, and run again:
+
+    $ sed 's/: undecided/: steps NRM through 40 mT/' tmp/result/decisions.txt > tmp/mine.txt
+    $ tmp/main example tmp/second --decisions tmp/mine.txt
+    2 specimens converted, 0 rejected, 1 fit decided
+
+    $ tail -2 tmp/second/converted/site4.txt
+    # was: line ChRM: mask 00000000000000000000000000000005
+    line ChRM: steps NRM through 40 mT
+
+Comments, blank lines, line endings, spaces, marks and names work as in legacy files.
+
+| Line | Meaning |
+|-|-|
+| `file NAME` | The legacy file that the lines below are about. |
+| `specimen NAME` | A specimen of that file. A fit's line needs both above it, in this order. |
+| `line NAME: steps RANGES` | Replaces the mask. The old line is kept above it, after `# was: `. |
+| `line NAME: drop` | Leaves the fit out. It becomes `# dropped: ` and its old line, and then a blank line. |
+| `line NAME: undecided` | Leaves it rejected, as having no line does. |
+
+For a plane fit, write `plane` in place of `line`. If several rejected fits of a specimen share a kind
+and name, give a line for each, in order, or for none. Ranges are named as in a converted file, and
+may overlap or come in any order. Each must run forward, within the first 128 steps, and a line fit's
+steps must together be consecutive.
+
+A specimen is converted once all its rejected fits are decided. Until then it's reported, with only
+the undecided ones. Each run's worksheet has your decisions in it, so you can carry on from there.
+
+The run stops with code 2, and nothing is written, if the decisions file is unreadable or inside the
+legacy folder, or if a line isn't understood, breaks a rule or has no rejected fit to go to. Standard
+error quotes every such line, with its number and reason.
 
 ## Limits
 
@@ -68,6 +105,8 @@ else with such a name, such as `.DS_Store` or `.git`, is ignored.
   quotes the line under that one, and doesn't count it.
 - **A hidden link that leaves the folder is ignored,** even if it leads to a legacy file, whose
   specimens are then neither converted nor reported. Put a copy of that file in the folder.
+- **A file whose name can't be written on a `file` line takes no decisions,** and is left off the
+  worksheet. That's a name with a line ending in it, a space at either end, or a mark at its end.
 - **A step's name ends at its first colon.** `step AF:10` and `step AF:20` are both named `AF`, so a
   range over them reads `AF #1 through AF #2`.
 
@@ -80,18 +119,26 @@ Proved, for every file, of a run that finishes:
   number of at most 128 bits, or the file ends in it and it has fewer than 32 digits.
 - **Fits.** Of those with a readable mask, a line fit is accepted exactly when its set bits are one
   consecutive run within its own specimen's steps, and a plane fit exactly when it has a set bit,
-  and none beyond them. If the file ends in a short mask, its last specimen is never converted.
-- **Specimens.** One is converted exactly when all of its fits are accepted, its other lines are
-  sound, and it has a name that the file uses once. Each name on a `specimen` line is either
+  and none beyond them. If the file ends in a short mask, its last specimen is never converted,
+  unless you decided that fit.
+- **Decisions.** Each fit's line in your decisions file is read as its table says, under the nearest
+  `file` and `specimen` lines. A fit is only replaced or dropped if one of those lines asks for that,
+  and names its file, specimen, kind and name, and is in its place among any that share them. It has
+  to be a rejected fit, in a specimen with no other faults. A replaced fit has exactly the steps that
+  you named. A line for a specimen that's in the file is refused exactly when it has no such fit to go
+  to, isn't understood or has ranges that break a rule. Any other `steps` or `drop` decides its fit.
+- **Specimens.** One is converted exactly when all of its fits are accepted or decided, its other
+  lines are sound, and it has a name that the file uses once. Each name on a `specimen` line is either
   converted or rejected, just once.
 - **The converted file** has the opening comments and then each converted specimen, in order, with
   its own notes directly above it, and no rejected specimen's. Nothing in a specimen changes but
-  what follows a fit's colon.
+  what follows a fit's colon, except that a decided fit leaves its old line in a comment, as above.
 - **The round trip.** In a converted specimen, no two steps have the same label, and reading a fit's
-  ranges by those labels gives back just the steps of its mask.
+  ranges by those labels gives back just the steps of its mask, or those that you named.
 - **The report** gets one section for each rejected specimen, which names it and lists each of its
-  faulty lines and no others. For a line fit with gaps, it names exactly the missing steps. Specimens
-  or steps with different names are never written the same way, whatever their encoding.
+  faulty lines and no others. A decided fit isn't faulty. For a line fit with gaps, it names exactly
+  the missing steps. Specimens or steps with different names are never written the same way, whatever
+  their encoding.
 - **The folder.** A name is only ignored if it begins with a dot, and was either found not to be an
   ordinary file, or was read and has no `specimen` line. Each other file is either reported as
   skipped, or is read, added to the report and, if any of its specimens converted, handed over to be
@@ -99,15 +146,21 @@ Proved, for every file, of a run that finishes:
 
 The proofs take the meaning of a legacy file from [src/layout.stet](src/layout.stet), of a sound
 specimen from [src/rules.stet](src/rules.stet), and of written ranges from
-[src/read_back.stet](src/read_back.stet). They can't show that a lab's files follow that layout.
+[src/read_back.stet](src/read_back.stet). For decisions, they take it from
+[src/decision_layout.stet](src/decision_layout.stet) and
+[src/decision_rules.stet](src/decision_rules.stet). They can't show that a lab's files follow that
+layout.
 
 Where the proofs stop, these are only tested. Generated folders, with odd names, repeats,
-comments, marks, line endings and encodings, go through the whole command and are compared with a
-model.
+comments, marks, line endings, encodings and decisions, go through the whole command and are compared
+with a model.
 - Which reason the report gives for a fault other than a gap, the rest of its wording, its summary
   line, file names that aren't ASCII, and which characters it shows as codes such as `‹b0›`.
 - That the right path is read, that only folders and special files are skipped unread, that one
   report gathers all of the files, and that the bytes handed over reach the disk.
+- What the worksheet holds, and that giving it back unedited gives the same converted files and report.
+- That each mistake in a decisions file is quoted and stops the run, with nothing left written. This
+  is tested on examples, since the generated decisions have no mistakes.
 - Which hidden names are ordinary files, and that those with no specimen are left out of the report.
 - The legacy files are unchanged. The new folder appears whole or not at all, despite a kill, a power
   cut, a failing disk or a second run at the same time.
