@@ -1,9 +1,11 @@
 # Notes
 
 ## Open questions about the spec
-- **Does a `specimen` line in a decisions file still count below the next `file` line?** It doesn't,
-  so a fit's line that follows a `file` line directly is a mistake. Two files can share a specimen's
-  name, and a guess could put a decision on the wrong fit.
+- **With `--subfolders`, what's a converted file called if its name is taken, or too long for a
+  disk?** `site2/core1.txt` and `site2-core1.txt` would both become `site2-core1.txt`, and rule 4 lets
+  neither be lost. The first to be converted gets that name, and the other has a number in front, as
+  in `1~site2-core1.txt`. So does a name of more than 255 bytes, which also loses its start. The
+  summary counts those files, and the report gives each one's name.
 
 ## Rules that must always hold
 1. A converted fit uses just the steps that I chose: its ranges give back the same mask.
@@ -22,6 +24,9 @@
    converted file.
 9. Giving a run's decisions.txt back unedited, for the same legacy folder, gives the same converted
    files and report.
+10. A converted file has the same bytes however deep its legacy file lies, given the same decisions.
+11. `--subfolders` is the only way into a subfolder. A run without it gives what it did before there
+    was such an option, apart from the usage text.
 
 Rules 1, 2, 3 and 7 yield to my decision, for that fit alone. The steps that I name for a line fit
 still have to be consecutive.
@@ -46,17 +51,27 @@ still have to be consecutive.
   as a hex code for each byte, as in `100 ‹b0›C`. In a quoted line, a tab is shown as a space.
 - Before the first specimen, a line that isn't blank or a comment is reported and left out.
 - A file whose specimens are all rejected gets no converted file.
-- Subfolders, pipes and files with no specimen are skipped, and the report lists them.
-- A file that can't be read, such as a link out of the folder, stops the run, and nothing is written.
+- Pipes, links to folders and files with no specimen are skipped, and the report lists them. So are
+  subfolders, without `--subfolders`.
+- With `--subfolders`, each folder's entries are taken in the order of their names, with a subfolder's
+  files in its place. A subfolder is never reported or counted, even if it's empty, and one that can't
+  be read stops the run. The report, the worksheet and a `file` line name a file by its path from
+  LEGACY, and its converted file is directly in converted/, with `-` for each `/`.
+- A converted file's number counts the run's renamed files, and skips any that would make it another
+  legacy file's name. A file with nothing converted takes no name, so deciding its fits can change
+  which file is renamed. Renaming leaves nothing out, so it doesn't change the exit code.
+- A file that can't be read, such as a link out of LEGACY, stops the run, and nothing is written.
 - An ordinary file whose name begins with a dot is read, and stops the run if it can't be. If it has
   a `specimen` line, it's treated as any other, and keeps its name. So is a link to such a file that
-  stays inside the folder. All else with such a name is ignored without a word, and a folder with
-  nothing else in it is refused.
+  stays inside LEGACY. All else with such a name is ignored without a word, even a folder of legacy
+  files. That holds at every depth. LEGACY is refused if it has nothing else in it, or with
+  `--subfolders`, nothing else but subfolders.
 - The output folder has to be new or empty, in a folder that exists, and can't be named as `.`.
   An empty one is replaced, so it can lose permissions that were set for sharing it with a group.
 - A converted file has no masks, so if it's converted again, its fits are reported and not misread.
 - In a decisions file, a file or a specimen may be named more than once, and its fits' lines add up.
   A `file` or `specimen` line needs a name, but one with no fit's line below it needn't match anything.
+- A `file` line ends the `specimen` line above it, so a fit's line directly below one is a mistake.
 - An `undecided` line needs a fit to go to, as any other does, and so counts among the lines for fits
   that share a kind and name. If those lines are too few, each is a mistake. If they're too many, the
   extra ones are.
@@ -64,5 +79,5 @@ still have to be consecutive.
   number, as in `20 mT #2`, and any other can't have one.
 - The worksheet gives my steps in the usual form, and doesn't keep my comments. Its names, and the
   steps in its comments, are in their legacy file's encoding. Faults are worded as in the report.
-- A file's name can't be written on a `file` line if it has a line ending in it, begins or ends with
+- A file's path can't be written on a `file` line if it has a line ending in it, begins or ends with
   a space, or ends in a mark. If only such files have rejected fits, there's no worksheet.
