@@ -1,7 +1,6 @@
-// demag-ranges LEGACY OUT [--decisions FILE]
+// demag-ranges LEGACY OUT [--subfolders] [--decisions FILE]
 import cli
 import error
-import file_details
 import file_trees { TreeWriter }
 import io
 import system
@@ -9,7 +8,7 @@ import ./convert
 import ./decision_layout
 import ./decisions { Decisions }
 import ./layout
-import ./legacy
+import ./listing
 import ./mistakes { FaultyLines, Mistakes }
 import ./report { Report }
 import ./worksheet { Worksheet }
@@ -19,10 +18,11 @@ data Options {
   legacy: cli.File,  // the folder of legacy files, which is only read
   out: cli.File,  // a new or empty folder, which gets converted/, report.txt and decisions.txt
   decisions: cli.File?,  // what to do with rejected fits, in the form of decisions.txt
+  subfolders: Bool,  // take in the files in LEGACY's subfolders too, at any depth
 }
 
 Options is cli.Cli {
-  legacy as "LEGACY", out as "OUT", decisions as "--decisions FILE"
+  legacy as "LEGACY", out as "OUT", decisions as "--decisions FILE", subfolders as "--subfolders"
 }
 
 // Nothing is written except through the new folder.
@@ -34,16 +34,15 @@ claim never uses files except [
 ]
 
 // OUT appears whole or not at all, so its files and its report are always from the same run.
-fn convert_folder(folder: Path, out: Path, decisions_file: Path?) -> Report {
-  // No file is passed over, unless it's one to ignore.
+fn convert_folder(
+  folder: Path,
+  out: Path,
+  decisions_file: Path?,
+  enters_subfolders: Bool,
+) -> Report {
+  // No file that was found is passed over.
   claim before convert_files(_, passed, _, _) {
-    any io.list_names(listed) returned all {
-      listed == folder
-        and passed.filter(name => not name.starts_with("."))
-          == all.filter(name => not name.starts_with("."))
-        and (every name in passed { passed.count_of(name) <= all.count_of(name) })
-        and every name in all { passed.has(name) or is_ignored(folder, name) returned true }
-    }
+    listing.files(folder, enters_subfolders) returned passed
   }
 
   // The decisions are those in the named file, and there are none without one.
@@ -62,19 +61,7 @@ fn convert_folder(folder: Path, out: Path, decisions_file: Path?) -> Report {
     to == out and io.is_within(out, folder) returned false
   }
 
-  found = io.list_names(folder)
-  var names = List<Text>()
-  for at, name in found {
-    invariant names.filter(each => not each.starts_with("."))
-      == found[..at].filter(each => not each.starts_with("."))
-    invariant every each: Text { names.count_of(each) <= found[..at].count_of(each) }
-    invariant every each in found[..at] {
-      names.has(each) or is_ignored(folder, each) returned true
-    }
-
-    if not is_ignored(folder, name) { names.push(name) }
-  }
-
+  names = listing.files(folder, enters_subfolders)
   if names.is_empty() { fail error.other("LEGACY has no files in it") }
   if io.is_within(out, folder) { fail error.other("OUT has to be outside LEGACY") }
 
@@ -107,41 +94,6 @@ fn read_decisions(path: Path, folder: Path) -> List<u8> {
   }
 
   written
-}
-
-// True of what other programs leave in a folder, such as .DS_Store and .git.
-fn is_ignored(folder: Path, name: Str) -> Bool {
-  claim if not name.starts_with(".") { succeeds and not result }
-
-  // An ordinary file is only ignored once it has been read, and found to have no specimen.
-  claim if succeeds and result {
-    is_ordinary_file(folder, name) returned false
-      or any io.read returned all { not layout.has_any_specimen(layout.file_lines(all)) }
-  }
-
-  if not name.starts_with(".") { return false }
-  not (is_ordinary_file(folder, name) and legacy.has_specimens(io.read("{folder}/{name}")))
-}
-
-// A link counts if it leads to an ordinary file without leaving the folder.
-fn is_ordinary_file(folder: Path, name: Str) -> Bool {
-  path: Path = "{folder}/{name}"
-  own = io.stat_no_follow(path) else return false
-  if own.kind is not :link { return own.kind is :file }
-
-  // Nothing outside may be looked at, even to see if a link is broken, and trying prints a warning.
-  target = file_details.link_target(path)
-  leaves = if target.starts_with("/") {
-    not target.starts_with(system.raw_name_bytes("{io.real_path(folder)}/"))
-  } else {
-    target.cut('/').0 == "..".bytes
-  }
-
-  if leaves { return false }
-
-  // Nor can a link be followed if it loops, or if it leaves by way of another.
-  followed = io.stat(path) catch io.Error { reason: :invalid | :denied, .. } { none }
-  followed is some(stat) and stat.kind is :file
 }
 
 // What a run gathers from all of its files.
@@ -198,13 +150,15 @@ fn convert_file(
 
   claim after convert.from_bytes returned found {
     fails or found.conversion.converted.is_empty() or any save(_, to, saved) returned _ {
-      to == "converted/{name}" and found.conversion.contents() is some(whole) and saved == whole
+      to == "converted/{name.replace("/", "-")}"
+        and found.conversion.contents() is some(whole)
+        and saved == whole
     }
   }
 
   claim save.calls.size <= 1 and Report.add_file.calls.size <= 1
 
-  path: Path = "{folder}/{name}"
+  path = listing.path_of(folder, name)
   if io.stat(path) is some(stat) and stat.kind is not :file {
     findings.report.add_skipped_file(
       name,
@@ -220,7 +174,7 @@ fn convert_file(
   findings.worksheet.add_file(name, outcome.matching)
   findings.mistakes.add_file(outcome.matching)
   if outcome.conversion.contents() is some(contents) {
-    save(edit tree, "converted/{name}", contents)
+    save(edit tree, "converted/{name.replace("/", "-")}", contents)
   }
 }
 
@@ -235,7 +189,12 @@ fn main() -> u8 {
 
   options = cli.read<Options>("demag-ranges") catch e { return cli.report(e) }
   out = options.out.path()
-  report = convert_folder(options.legacy.path(), out, options.decisions?.path()) catch e {
+  report = convert_folder(
+    options.legacy.path(),
+    out,
+    options.decisions?.path(),
+    options.subfolders,
+  ) catch e {
     message = match e {
       FaultyLines(faulty) => {
         io.print_error(

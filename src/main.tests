@@ -512,6 +512,162 @@ test "a decisions file has to be readable, and outside LEGACY" with scenarios {
   })
 }
 
+fn sample(name: Str, mask: Str) -> Text { "specimen {name}\n{three_steps}line ChRM: mask {mask}\n" }
+
+fn converted_sample(name: Str, ranges: Str) -> Text {
+  "specimen {name}\n{three_steps}line ChRM: steps {ranges}\n"
+}
+
+// The name and the text of everything in a run's converted/.
+fn converted_in(out: Str) -> Map<Text, Text> {
+  var found = Map<Text, Text>()
+  scenarios.main_host().edit_disk(
+    (edit disk) => for path, bytes in disk.files {
+      if path.strip_prefix("{out}/converted/") is some(name) { found[name] = bytes.utf8_lossy() }
+    }
+  )
+
+  found
+}
+
+const entering = "in out --subfolders"
+
+test "files at any depth are converted into one folder, but only with --subfolders" with scenarios {
+  with_files(
+    [
+      ("in/top.txt", sample("A", "7")),
+      ("in/site2/core1.txt", sample("B", "3")),
+      ("in/site2/redrilled/core1.txt", sample("B", "6")),
+    ],
+    () => {
+      top = converted_sample("A", "NRM through 40 mT")
+      summary = "1 specimen converted, 0 rejected, 1 file skipped"
+      expect run_command("in out") == left_out(summary)
+      expect converted_in("out") == Map.of_pairs([("top.txt", top)])
+      expect read_file("out/report.txt") == "{summary}\n\nsite2: skipped, because it's a folder\n"
+
+      expect run_command("in out2 --subfolders")
+        == CommandResult { stdout: "3 specimens converted, 0 rejected\n" }
+      expect converted_in("out2") == Map.of_pairs([
+        ("site2-core1.txt", converted_sample("B", "NRM through 20 mT")),
+        ("site2-redrilled-core1.txt", converted_sample("B", "20 mT through 40 mT")),
+        ("top.txt", top),
+      ])
+    },
+  )
+}
+
+fn with_sites(scene: fn()) {
+  with_files(
+    [
+      ("in/site1/data.txt", sample("A", "5")),
+      ("in/site1/notes.txt", "Drilled in May.\n"),
+      ("in/site1.txt", sample("A", "5")),
+      ("in/site2/data.txt", sample("A", "5") + sample("B", "7")),
+    ],
+    scene,
+  )
+}
+
+const gap = "  line 5: line fit \"ChRM\" isn't consecutive, and is missing 20 mT"
+
+const site1_sections = """
+
+  site1/data.txt: specimen A
+  {gap}
+
+  site1/notes.txt: skipped, because it has no specimen line
+
+  site1.txt: specimen A
+  {gap}
+
+  """
+
+test "the report and the worksheet give paths, with a subfolder's files in its place"
+    with scenarios {
+  with_sites(() => {
+    summary = "1 specimen converted, 3 rejected, 1 file skipped"
+    expect run_command(entering) == left_out(summary)
+    expect read_file("out/report.txt")
+      == "{summary}\n{site1_sections}\nsite2/data.txt: specimen A\n{gap}\n"
+    expect listed_in("out/decisions.txt").filter(line => line.starts_with("file "))
+      == ["file site1/data.txt", "file site1.txt", "file site2/data.txt"]
+    expect converted_in("out")
+      == Map.of_pairs([("site2-data.txt", converted_sample("B", "NRM through 40 mT"))])
+  })
+}
+
+test "a decision names its file by its path, and its worksheet can be given back" with scenarios {
+  with_sites(() => {
+    write_file("d.txt", "file site2/data.txt\nspecimen A\nline ChRM: steps NRM through 40 mT\n")
+    summary = "2 specimens converted, 2 rejected, 1 file skipped, 1 fit decided"
+    decided =
+      "specimen A\n{three_steps}# was: line ChRM: mask 5\nline ChRM: steps NRM through 40 mT\n"
+    for (out, given) in [("out2", "d.txt"), ("out3", "out2/decisions.txt")] {
+      expect run_command("in {out} --subfolders --decisions {given}") == CommandResult {
+        exit_code: 1,
+        stdout: "{summary}. See report.txt in {out} for what was left out.\n",
+      }
+
+      expect read_file("{out}/report.txt") == "{summary}\n{site1_sections}"
+      expect converted_in(out)
+        == Map.of_pairs([("site2-data.txt", decided + converted_sample("B", "NRM through 40 mT"))])
+    }
+  })
+}
+
+test "neither a file's own name nor its converted file's will do for its path" with scenarios {
+  with_sites(() => {
+    write_file(
+      "bad.txt",
+      "file data.txt\nspecimen A\nline ChRM: drop\nfile site2-data.txt\nspecimen A\nline ChRM: steps NRM through 20 mT\n",
+    )
+    why = "has no rejected fit to go to: LEGACY has no such file, or that file has no such specimen"
+    expect run_command("{entering} --decisions bad.txt") == refusal("""
+      the decisions file has mistakes, so nothing was written
+        line 3: "line ChRM: drop" {why}
+        line 6: "line ChRM: steps NRM through 20 mT" {why}
+      """)
+    expect read_file("out/report.txt") is none and converted_in("out").is_empty()
+  })
+}
+
+test "hidden names are treated alike at every depth, and hidden folders aren't entered"
+    with scenarios {
+  with_files(
+    [
+      ("in/site1/core1.txt", sample("A", "7")),
+      ("in/site1/.core2.txt", sample("B", "3")),
+      ("in/site1/.DS_Store", "Bud1\n"),
+      ("in/site1/.git/config", "[core]\n"),
+      ("in/site1/.old/core3.txt", good),
+      ("in/.git/HEAD", "ref: refs/heads/main\n"),
+      ("in/site2/.DS_Store", "Bud1\n"),
+    ],
+    () => {
+      expect run_command(entering)
+        == CommandResult { stdout: "2 specimens converted, 0 rejected\n" }
+      expect converted_in("out").keys().sorted() == ["site1-.core2.txt", "site1-core1.txt"]
+    },
+  )
+}
+
+test "LEGACY is refused if it has nothing but subfolders and ignored names" with scenarios {
+  with_files([("in/site1/.DS_Store", "Bud1\n"), ("in/site2/old/.DS_Store", "Bud1\n")], () => {
+    expect run_command(entering) == refusal("LEGACY has no files in it")
+    expect read_file("out/report.txt") is none
+  })
+}
+
+test "a subfolder that can't be read stops the run, as a file in it does" with scenarios {
+  path = each("in/site/old", "in/site/old/two", "in/site/old/.three")
+  with_files([("in/one", good), ("in/site/old/two", good), ("in/site/old/.three", good)], () => {
+    scenarios.main_host().edit_disk((edit disk) => disk.denied = [path])
+    expect run_command(entering) == refusal("\"{path}\": access is denied")
+    expect converted_in("out").is_empty()
+  })
+}
+
 test "nothing is overwritten" with scenarios {
   with_tool(() => {
     write_file("used/thesis", "mine")

@@ -1,0 +1,83 @@
+// Finds what a run has to convert or report. Here and in the rest of a run, a file's name is its
+// path from LEGACY, such as site2/core1.txt.
+import file_details
+import io
+import system
+import ./layout
+import ./legacy
+
+// Each folder's entries are in order, and a subfolder that's entered has its files in its place.
+pub fn files(folder: Path, enters_subfolders: Bool) -> List<Text> {
+  top = entries(folder, none)
+  if not enters_subfolders { return top }
+
+  var names = List<Text>(), pending = top.reversed()
+  while pending.pop() is some(name) {
+    if io.stat_no_follow(path_of(folder, name)) is some(own) and own.kind is :folder {
+      pending.append(entries(folder, name).reversed())
+    } else {
+      names.push(name)
+    }
+  }
+
+  names
+}
+
+// A link on this path can lead anywhere in `folder`, and nowhere else.
+pub fn path_of(folder: Path, name: Str) -> Path {
+  folder.inside(name) else panic("a name is made of the names in listings")
+}
+
+// What's directly in LEGACY, or in one subfolder, and isn't ignored.
+fn entries(folder: Path, subfolder: Str?) -> List<Text> {
+  found = if subfolder is some(above) {
+    io.list_names(path_of(folder, above)).map(own => "{above}/{own}")
+  } else {
+    io.list_names(folder)
+  }
+
+  var names = List<Text>()
+  for name in found {
+    if not is_ignored(folder, name) { names.push(name) }
+  }
+
+  names
+}
+
+fn is_hidden(name: Str) -> Bool { (name.cut_last('/').1 else name).starts_with(".") }
+
+// True of what other programs leave in a folder, such as .DS_Store and .git.
+fn is_ignored(folder: Path, name: Str) -> Bool {
+  claim if not is_hidden(name) { succeeds and not result }
+
+  // An ordinary file is only ignored once it has been read, and found to have no specimen.
+  claim if succeeds and result {
+    is_ordinary_file(folder, name) returned false
+      or any io.read returned all { not layout.has_any_specimen(layout.file_lines(all)) }
+  }
+
+  if not is_hidden(name) { return false }
+  not (is_ordinary_file(folder, name) and legacy.has_specimens(io.read(path_of(folder, name))))
+}
+
+// A link counts if it leads to an ordinary file without leaving LEGACY.
+fn is_ordinary_file(folder: Path, name: Str) -> Bool {
+  path = path_of(folder, name)
+  own = io.stat_no_follow(path) else return false
+  if own.kind is not :link { return own.kind is :file }
+
+  // Nothing outside may be looked at, even to see if a link is broken, and trying prints a warning.
+  target = file_details.link_target(path)
+  leaves = if target.starts_with("/") {
+    not target.starts_with(system.raw_name_bytes("{io.real_path(folder)}/"))
+  } else {
+    // It takes one `..` for each subfolder to get back to LEGACY, and one more to leave.
+    concat([target, "/"]).starts_with("../".repeat(name.count("/") + 1))
+  }
+
+  if leaves { return false }
+
+  // Nor can a link be followed if it loops, or if it leaves by way of another.
+  followed = io.stat(path) catch io.Error { reason: :invalid | :denied, .. } { none }
+  followed is some(stat) and stat.kind is :file
+}
