@@ -25,6 +25,8 @@ pub fn files(folder: Path, enters_subfolders: Bool) -> List<Text> {
 
 // A link on this path can lead anywhere in `folder`, and nowhere else.
 pub fn path_of(folder: Path, name: Str) -> Path {
+  // `inside` would drop a slash at the end of `folder`, which errors quote as it was typed.
+  if not name.has('/') { return "{folder}/{name}" }
   folder.inside(name) else panic("a name is made of the names in listings")
 }
 

@@ -696,6 +696,7 @@ test "a file that can't be read stops the run, so that no specimen goes missing"
     write_file(path, good)
     scenarios.main_host().edit_disk((edit disk) => disk.denied = [path])
     expect run_command("in out") == refusal("\"{path}\": access is denied")
+    expect run_command("in/ out") == refusal("\"{path.replace("/", "//")}\": access is denied")
     expect read_file("out/converted/one") is none
   })
 }
