@@ -7,6 +7,7 @@ import system
 import ./convert
 import ./decision_layout
 import ./decisions { Decisions }
+import ./flat_names { FlatNames }
 import ./layout
 import ./listing
 import ./mistakes { FaultyLines, Mistakes }
@@ -77,7 +78,16 @@ fn convert_folder(
 
   var report = Report.new()
   file_trees.save_tree_with(out, options, (edit tree) => {
-    report = convert_files(folder, names, given, edit tree)
+    report = convert_files(folder, names, given, edit tree) catch error.Error(e) {
+      // Some disks ignore case. Without this, OUT would be blamed for not being empty.
+      if enters_subfolders and e.code == "exists" {
+        fail error.other(
+          "OUT's disk can't tell two names apart: {system.unquoted_line(e.operator_message())}"
+        )
+      }
+
+      fail e
+    }
   })
 
   report
@@ -97,7 +107,7 @@ fn read_decisions(path: Path, folder: Path) -> List<u8> {
 }
 
 // What a run gathers from all of its files.
-data Findings { report: Report, worksheet: Worksheet, mistakes: Mistakes }
+data Findings { report: Report, worksheet: Worksheet, mistakes: Mistakes, flat_names: FlatNames }
 
 fn convert_files(folder: Path, names: [Text], given: Decisions, edit tree: TreeWriter) -> Report {
   claim if succeeds {
@@ -112,6 +122,7 @@ fn convert_files(folder: Path, names: [Text], given: Decisions, edit tree: TreeW
     report: Report.new(),
     worksheet: Worksheet.new(),
     mistakes: Mistakes.new(given),
+    flat_names: FlatNames.new(names),
   }
 
   tree.add_folder("converted")
@@ -174,7 +185,12 @@ fn convert_file(
   findings.worksheet.add_file(name, outcome.matching)
   findings.mistakes.add_file(outcome.matching)
   if outcome.conversion.contents() is some(contents) {
-    save(edit tree, "converted/{name.replace("/", "-")}", contents)
+    flat_name = findings.flat_names.give(name)
+    if flat_name != flat_names.usual_name(name) {
+      findings.report.add_renamed_file(name, flat_name)
+    }
+
+    save(edit tree, "converted/{flat_name}", contents)
   }
 }
 

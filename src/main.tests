@@ -668,6 +668,51 @@ test "a subfolder that can't be read stops the run, as a file in it does" with s
   })
 }
 
+test "files whose paths give the same name are all converted, and the report says as what"
+    with scenarios {
+  with_files(
+    [
+      ("in/a/b/c.txt", sample("A", "1")),
+      ("in/a/b-c.txt", sample("B", "1")),
+      ("in/a-b-c.txt", sample("C", "1")),
+    ],
+    () => {
+      summary = "3 specimens converted, 0 rejected, 2 files renamed"
+      expect run_command(entering) == CommandResult { stdout: "{summary}\n" }
+      expect converted_in("out") == Map.of_pairs([
+        ("a-b-c.txt", converted_sample("A", "NRM")),
+        ("1~a-b-c.txt", converted_sample("B", "NRM")),
+        ("2~a-b-c.txt", converted_sample("C", "NRM")),
+      ])
+      expect read_file("out/report.txt") == """
+        {summary}
+
+        a/b-c.txt: converted as 1~a-b-c.txt, because its usual name is taken or too long
+
+        a-b-c.txt: converted as 2~a-b-c.txt, because its usual name is taken or too long
+
+        """
+    },
+  )
+}
+
+test "a file with nothing converted takes no other file's name" with scenarios {
+  with_files([("in/a/b", each(gapped, "Drilled in May.\n")), ("in/a-b", good)], () => {
+    expect run_command(entering).exit_code == 1
+    expect converted_in("out") == Map.of_pairs([("a-b", good_converted)])
+  })
+}
+
+test "names that only the disk takes for the same stop the run, and OUT isn't blamed"
+    with scenarios {
+  with_files([("in/A/b", good), ("in/a-b", good)], () => {
+    scenarios.main_host().edit_disk((edit disk) => disk.ignores_case = true)
+    expect run_command(entering)
+      == refusal("OUT's disk can't tell two names apart: converted/a-b: it already exists")
+    expect converted_in("out").is_empty()
+  })
+}
+
 test "nothing is overwritten" with scenarios {
   with_tool(() => {
     write_file("used/thesis", "mine")

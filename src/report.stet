@@ -1,4 +1,5 @@
-// The report of all that wasn't converted. It never names a specimen that was.
+// The report of all that wasn't converted, and of any converted file that had to be renamed. It
+// never names a specimen that was converted.
 import system
 import ./convert { Conversion, Problem, Rejected }
 import ./legacy { Fit }
@@ -11,6 +12,8 @@ pub type Report {
   rejected: Int = 0,
   skipped_files: Int = 0,
   decided_fits: Int = 0,
+  renames: Text = "",  // These aren't among the sections, since nothing was left out.
+  renamed_files: Int = 0,
 }
 
 pub fn Report.new() -> Report {
@@ -59,6 +62,15 @@ pub fn Report.add_skipped_file(edit self, name: Str, why: Str) {
   @sections.add("\n{shown_file(name)}: skipped, because {why}\n")
 }
 
+pub fn Report.add_renamed_file(edit self, name: Str, flat_name: Str) {
+  claim @sections == old @sections
+
+  @renamed_files += 1
+  @renames.add(
+    "\n{shown_file(name)}: converted as {shown_file(flat_name)}, because its usual name is taken or too long\n"
+  )
+}
+
 pub fn Report.has_problems(self) -> Bool { not @sections.is_empty() }
 
 pub fn Report.summary(self) -> Text {
@@ -72,13 +84,17 @@ pub fn Report.summary(self) -> Text {
     counts.add(", {@decided_fits.with_noun("fit", "fits")} decided")
   }
 
+  if @renamed_files > 0 {
+    counts.add(", {@renamed_files.with_noun("file", "files")} renamed")
+  }
+
   counts
 }
 
 pub fn Report.text(self) -> Text {
-  claim result == @summary() + "\n" + @sections
+  claim result == @summary() + "\n" + @sections + @renames
 
-  "{@summary()}\n{@sections}"
+  "{@summary()}\n{@sections}{@renames}"
 }
 
 fn stray_section(file_name: Str, problems: [Problem]) -> Text {

@@ -56,3 +56,16 @@ printf 'file %s/core\nspecimen A\nline L: drop\n' "$latin1_name" > choices
 test "$("$PROGRAM" gapped decided --subfolders --decisions choices)" = '1 specimen converted, 0 rejected, 1 fit decided'
 LC_ALL=C sed '/^#/d; /^$/d' decided/decisions.txt | cmp - choices
 test -f "decided/converted/$latin1_name-core"
+
+# However deep a file lies, it's converted to the same bytes, under a name that the disk can hold.
+fits=$(printf 'site/%.0s' $(seq 50))
+deep=$(printf 'site/%.0s' $(seq 700))
+mkdir -p "tall/$deep"
+cp elsewhere "tall/${fits}a.txt"
+cp elsewhere "tall/${deep}a.txt"
+test "$("$PROGRAM" tall flat --subfolders)" = '2 specimens converted, 0 rejected, 1 file renamed'
+usual=$(printf %s "${fits}a.txt" | tr / -)
+test "${#usual}" = 255
+cmp expected "flat/converted/$usual"
+cmp expected "flat/converted/1~${usual#si}"
+grep -qF "${deep}a.txt: converted as 1~${usual#si}," flat/report.txt
