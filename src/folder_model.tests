@@ -10,6 +10,11 @@ const step_names: List<Text> = [
 
 const file_name_starts: List<Text> = ["#", "..", "._", ".site", "site", "site.", "~"]
 
+// Some of these would come in another order if whole paths were compared.
+const subfolders: List<Text> = [
+  "", "site/", "site/site/", "site/~/old/", "site 4/", "site-old/", "#/",
+]
+
 const line_endings: List<Text> = ["\n", "\r\n", "\r"]
 const mark = "\u{feff}"
 const pads: List<Text> = ["", " \t", "\u{1a}", "", mark, " \u{1a}{mark}\t{mark}{mark}\u{1a}"]
@@ -40,6 +45,7 @@ data Block {
 }
 
 pub data DrawnFile {
+  subfolder: u8,
   name_start: u8,
   encoding: Encoding,
   opening: Fillers,
@@ -71,7 +77,8 @@ data Row {
 }
 
 pub data ModelFile {
-  name: Text,
+  name: Text,  // its path from LEGACY
+  converted_name: Text,
   legacy: List<u8>,
   converted: List<u8>?,
   sections: Text,
@@ -329,8 +336,9 @@ fn decide(edit rows: List<Row>, is_deciding: Bool) -> (Text, Text, List<Text>) {
   (given, listed, decided)
 }
 
-pub fn DrawnFile.model(self, number: Int, is_deciding: Bool) -> ModelFile {
-  file_name = "{pick(file_name_starts, @name_start)}{number}"
+pub fn DrawnFile.model(self, number: Int, is_deciding: Bool, is_nested: Bool) -> ModelFile {
+  own_name = "{pick(file_name_starts, @name_start)}{number}"
+  file_name = if is_nested { pick(subfolders, @subfolder) + own_name } else { own_name }
   var legacy = "", converted = "", strays = "", sections = ""
   var faults = Map<Text, Text>(), rewritten = Map<Text, Text>()
 
@@ -355,7 +363,7 @@ pub fn DrawnFile.model(self, number: Int, is_deciding: Bool) -> ModelFile {
     }
   }
 
-  is_skipped = @blocks.is_empty() and not file_name.starts_with(".")
+  is_skipped = @blocks.is_empty() and not own_name.starts_with(".")
   if is_skipped {
     sections.add("\n{file_name}: skipped, because it has no specimen line\n")
   }
@@ -376,6 +384,7 @@ pub fn DrawnFile.model(self, number: Int, is_deciding: Bool) -> ModelFile {
   converted_count = faults.count((_, listed) => listed.is_empty())
   ModelFile {
     name: file_name,
+    converted_name: file_name.split('/').list().join("-"),
     legacy: @encoding.bytes(legacy),
     converted: if converted_count > 0 { @encoding.bytes(converted) } else { none },
     sections: if @encoding is :latin1 { sections.replace("°", "‹b0›") } else { sections },

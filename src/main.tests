@@ -60,9 +60,11 @@ test "what can't be converted is reported, and the rest is converted" with scena
   })
 }
 
-fn check_against_model(drawn: [DrawnFile], is_deciding: Bool) {
-  files =
-    List.filled_by(drawn.size, at => drawn[at].model(at, is_deciding)).sorted_by(file => file.name)
+fn check_against_model(drawn: [DrawnFile], is_deciding: Bool, is_nested: Bool = false) {
+  files = List
+    .filled_by(drawn.size, at => drawn[at].model(at, is_deciding, is_nested))
+    .sorted_by(file => file.name.split('/').map(part => "{part}"))
+  flag = if is_nested { " --subfolders" } else { "" }
   converted = files.sum(file => file.converted_count).with_noun("specimen")
   skipped = files.count(file => file.is_skipped)
   sections = files.map(file => file.sections).join("")
@@ -75,7 +77,7 @@ fn check_against_model(drawn: [DrawnFile], is_deciding: Bool) {
   scenarios.run(main, autostart: false, () => {
     for file in files { write_file("in/{file.name}", file.legacy) }
     if skipped == 0 and drawn.all(file => file.blocks.is_empty()) {
-      expect run_command("in out") == refusal("LEGACY has no files in it")
+      expect run_command("in out{flag}") == refusal("LEGACY has no files in it")
       return
     }
 
@@ -86,12 +88,13 @@ fn check_against_model(drawn: [DrawnFile], is_deciding: Bool) {
       ("again", " --decisions out/decisions.txt"),
     ]
     for (out, option) in runs.first_items(if listed.is_empty() { 1 } else { 2 }) {
-      expect run_command("in {out}{option}").exit_code == if sections.is_empty() { 0 } else { 1 }
+      expect run_command("in {out}{flag}{option}").exit_code
+        == if sections.is_empty() { 0 } else { 1 }
       expect read_file("{out}/report.txt") == "{summary}\n{sections}"
       expect read_file_bytes("{out}/decisions.txt").map(text => without_comments(text))
         == if listed.is_empty() { none } else { listed }
       for file in files {
-        expect read_file_bytes("{out}/converted/{file.name}") == file.converted
+        expect read_file_bytes("{out}/converted/{file.converted_name}") == file.converted
         expect read_file_bytes("in/{file.name}") == file.legacy
       }
     }
@@ -116,6 +119,11 @@ test "so does one with decisions" (drawn: [DrawnFile; 3]) with scenarios {
 // Repeated names and other faults are so common in a drawn file that few fits could be decided.
 test "so does one whose faults are all in its fits" (drawn: [DrawnFile; 3]) with scenarios {
   check_against_model(drawn.map(file => file.with_only_fit_faults()), is_deciding: true)
+}
+
+// The model's converted bytes don't depend on where a file lies.
+test "so does one with subfolders" (drawn: [DrawnFile; 3], is_deciding: Bool) with scenarios {
+  check_against_model(drawn.map(file => file.with_only_fit_faults()), is_deciding, is_nested: true)
 }
 
 test "anything that's left out is enough for exit code 1" with scenarios {
@@ -756,6 +764,12 @@ test "whatever fails, OUT is whole or absent" with scenarios {
 test "so it is with decisions and a worksheet" with scenarios {
   with_files([("in/one", gapped), ("d.txt", "file one\nspecimen B\nline L: drop\n")], () => {
     check_all_or_nothing(deciding)
+  })
+}
+
+test "so it is with subfolders, and no file in one is passed over" with scenarios {
+  with_files([("in/a/b/c", good), ("in/a/.d", good), ("in/a-b-c", good)], () => {
+    check_all_or_nothing(entering)
   })
 }
 

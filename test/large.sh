@@ -51,3 +51,17 @@ test "$code" = 2
 test "$(grep -c 'has no rejected fit to go to' errors)" = 100000
 test ! -e mistaken
 test ! -e .partial-tree-of-mistaken
+
+# An archive has 2,000 files in 1,000 folders, and every second one's flat name is taken.
+mkdir archive
+(cd archive && seq 1000 | sed 's/^/site/' | xargs mkdir)
+awk 'BEGIN {
+  for (site = 1; site <= 1000; site++) for (twin = 0; twin < 2; twin++) {
+    file = "archive/site" site (twin ? "-" : "/") "core"
+    print "specimen " (twin ? "T" : "S") site "\nstep NRM\nline L: mask 1" > file
+    close(file)
+  }
+}'
+test "$("$PROGRAM" archive flat --subfolders)" = '2,000 specimens converted, 0 rejected, 1,000 files renamed'
+cat archive/*/core archive/*-core | grep '^specimen' | sort > before
+cat flat/converted/* | grep '^specimen' | sort | cmp - before
