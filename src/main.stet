@@ -161,10 +161,17 @@ fn convert_file(
 
   claim after convert.from_bytes returned found {
     fails or found.conversion.converted.is_empty() or any save(_, to, saved) returned _ {
-      to == "converted/{name.replace("/", "-")}"
+      (any FlatNames.give(_, named) returned flat_name {
+        named == name and to == "converted/{flat_name}"
+      })
         and found.conversion.contents() is some(whole)
         and saved == whole
     }
+  }
+
+  // The report says where to find a file that didn't get its usual name.
+  claim after FlatNames.give returned flat_name {
+    flat_name == flat_names.usual_name(name) or Report.add_renamed_file(_, name, flat_name) called
   }
 
   claim save.calls.size <= 1 and Report.add_file.calls.size <= 1
