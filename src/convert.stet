@@ -217,6 +217,8 @@ pub fn file(file: legacy.File, decided: Decided = Map()) -> Conversion {
     spec bad = file.specimens[..done].filter(each => not rules.is_sound(each, decided))
 
     invariant converted.size == good.size and rejected.size == bad.size
+
+    // The rejected specimens line up with the unsound ones, which is why each is reported once.
     invariant every at, each in rejected {
       each.name == bad[at].name and rules.are_problems_of(each.problems, bad[at], decided)
     }
