@@ -20,7 +20,7 @@ Build it with `stet build`, which writes tmp/main. Then name the legacy folder a
     site4.txt: specimen SV04b
       line 14: line fit "ChRM" isn't consecutive, and is missing 20 mT
 
-It exits with 0 if everything was converted, 1 if the report lists something, and 2 if the run
+It exits with 0 if everything was converted, 1 if something was left out, and 2 if the run
 couldn't be finished or your decisions have a mistake. If only its last message can't be printed, the
 folder is whole and the code is 101, or 141 for a closed pipe.
 
@@ -55,6 +55,21 @@ It's also rejected if the file's very last byte is a digit of a mask, and that m
 A file whose name begins with a dot is converted like any other if it has a `specimen` line. Anything
 else with such a name, such as `.DS_Store` or `.git`, is ignored.
 
+## Subfolders
+
+Subfolders are skipped and reported, unless you add `--subfolders`, which takes in the files at any
+depth. The report, the worksheet and a decision's `file` line then name a file by its path from the
+legacy folder, as in `site2/core1.txt`. Each folder's entries come in the order of their names, with a
+subfolder's files in its place.
+
+The converted files all go directly in converted/, with `-` for every `/`, as in `site2-core1.txt`.
+If an earlier file of the run got that name, or it's longer than 255 bytes, a number is put in front,
+as in `1~site2-core1.txt`, and the name's start is cut to fit. The summary counts such files as
+renamed, and the report ends with each one's path and name. That alone leaves the exit code at 0.
+
+A hidden folder is ignored, with all that's in it, and a link to a folder isn't followed. A link to a
+file may lead anywhere in the legacy folder. A subfolder that can't be read stops the run.
+
 ## Deciding rejected fits
 
 You can decide any rejected fit of a specimen whose faults are all in its fits. A run that meets one
@@ -73,7 +88,7 @@ Comments, blank lines, line endings, spaces, marks and names work as in legacy f
 
 | Line | Meaning |
 |-|-|
-| `file NAME` | The legacy file that the lines below are about. |
+| `file NAME` | The legacy file that the lines below are about, by its path if it's in a subfolder. |
 | `specimen NAME` | A specimen of that file. A fit's line needs both above it, in this order. |
 | `line NAME: steps RANGES` | Replaces the mask. The old line is kept above it, after `# was: `. |
 | `line NAME: drop` | Leaves the fit out. It becomes `# dropped: ` and its old line, and then a blank line. |
@@ -103,10 +118,13 @@ error quotes every such line, with its number and reason.
   or an end-of-file byte was later added to.
 - **A misspelled `specimen` line starts no specimen, and rejects the one above it.** The report
   quotes the line under that one, and doesn't count it.
-- **A hidden link that leaves the folder is ignored,** even if it leads to a legacy file, whose
+- **A hidden link that leaves the legacy folder is ignored,** even if it leads to a legacy file, whose
   specimens are then neither converted nor reported. Put a copy of that file in the folder.
-- **A file whose name can't be written on a `file` line takes no decisions,** and is left off the
-  worksheet. That's a name with a line ending in it, a space at either end, or a mark at its end.
+- **The system's own limits can stop a run with `--subfolders`.** That happens at a path too long to
+  open, about 4,000 bytes on Linux, or if two converted files' names differ only in case and the new
+  folder's disk ignores case. The error names the file, and nothing is written.
+- **A file whose path can't be written on a `file` line takes no decisions,** and is left off the
+  worksheet. That's a path with a line ending in it, a space at either end, or a mark at its end.
 - **A step's name ends at its first colon.** `step AF:10` and `step AF:20` are both named `AF`, so a
   range over them reads `AF #1 through AF #2`.
 
@@ -139,10 +157,15 @@ Proved, for every file, of a run that finishes:
   faulty lines and no others. A decided fit isn't faulty. For a line fit with gaps, it names exactly
   the missing steps. Specimens or steps with different names are never written the same way, whatever
   their encoding.
-- **The folder.** A name is only ignored if it begins with a dot, and was either found not to be an
-  ordinary file, or was read and has no `specimen` line. Each other file is either reported as
-  skipped, or is read, added to the report and, if any of its specimens converted, handed over to be
-  saved. The exit code is 1 if the report has anything that was left out, and otherwise 0.
+- **The folder.** At any depth, a name is only ignored if it begins with a dot, and was either found
+  not to be an ordinary file, or was read and has no `specimen` line. Each other entry is listed as a
+  subfolder, or is reported as skipped, or is read, added to the report and, if any of its specimens
+  converted, handed over to be saved. The exit code is 1 if the report has anything that was left out,
+  and otherwise 0.
+- **Converted files' names.** The naming never gives a name twice, or one with a slash. A file gets
+  its path with `-` for every `/`, unless that's already given or longer than 255 bytes. Then it gets
+  a name of at most 255 bytes that isn't the usual name of any of the run's files. That a run uses
+  one naming for all of its files, and that the report gives the new names, is only tested.
 
 The proofs take the meaning of a legacy file from [src/layout.stet](src/layout.stet), of a sound
 specimen from [src/rules.stet](src/rules.stet), and of written ranges from
@@ -152,12 +175,14 @@ specimen from [src/rules.stet](src/rules.stet), and of written ranges from
 layout.
 
 Where the proofs stop, these are only tested. Generated folders, with odd names, repeats,
-comments, marks, line endings, encodings and decisions, go through the whole command and are compared
-with a model.
+comments, marks, line endings, encodings, subfolders and decisions, go through the whole command and
+are compared with a model.
 - Which reason the report gives for a fault other than a gap, the rest of its wording, its summary
   line, file names that aren't ASCII, and which characters it shows as codes such as `‹b0›`.
 - That the right path is read, that only folders and special files are skipped unread, that one
   report gathers all of the files, and that the bytes handed over reach the disk.
+- That subfolders are entered just when you ask, that their files come once each and in order, and
+  that a converted file has the same bytes at any depth. Links are tested on examples.
 - What the worksheet holds, and that giving it back unedited gives the same converted files and report.
 - That each mistake in a decisions file is quoted and stops the run, with nothing left written. This
   is tested on examples, since the generated decisions have no mistakes.
@@ -165,7 +190,7 @@ with a model.
 - The legacy files are unchanged. The new folder appears whole or not at all, despite a kill, a power
   cut, a failing disk or a second run at the same time.
 - That a run finishes without a crash, even on damaged input. 21,000 specimens in 80 MB take about a
-  second.
+  second, and 100,000 small files in 2,000 folders about six.
 
 Checked at run time: the new folder has to be outside the legacy one. That nothing is written before
 that check has passed is proved. The run writes only to the new folder, and to `.partial-tree-of-OUT`
