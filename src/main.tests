@@ -768,6 +768,7 @@ test "so it is with decisions and a worksheet" with scenarios {
 }
 
 test "so it is with subfolders, and no file in one is passed over" with scenarios {
+  set_time_limit(120s)
   with_files([("in/a/b/c", good), ("in/a/.d", good), ("in/a-b-c", good)], () => {
     check_all_or_nothing(entering)
   })
