@@ -130,42 +130,44 @@ error quotes every such line, with its number and reason.
 
 ## What's proved, and what's tested
 
-Proved, for every file, of a run that finishes:
+In a run that finishes, these are proved for every file:
 - **Reading.** Each line is read as the table above says, whatever spaces and marks are at its ends.
-  A note belongs to the `specimen` line below it, and any other line to the one above. A mask is the
-  value of all of its digits, so it's never trimmed. It's unreadable exactly when it isn't a hex
-  number of at most 128 bits, or the file ends in it and it has fewer than 32 digits.
+  Comments directly above a `specimen` line are its notes, unless they're the file's heading. Any other
+  line goes with the specimen above it. Every digit of a mask counts, so it's never trimmed. A mask is
+  unreadable exactly when it isn't a hex number of at most 128 bits, or the file ends in it and it has
+  fewer than 32 digits.
 - **Fits.** Of those with a readable mask, a line fit is accepted exactly when its set bits are one
   consecutive run within its own specimen's steps, and a plane fit exactly when it has a set bit,
   and none beyond them. If the file ends in a short mask, its last specimen is never converted,
   unless you decided that fit.
-- **Decisions.** Each fit's line in your decisions file is read as its table says, under the nearest
-  `file` and `specimen` lines. A fit is only replaced or dropped if one of those lines asks for that,
-  and names its file, specimen, kind and name, and is in its place among any that share them. It has
-  to be a rejected fit, in a specimen with no other faults. A replaced fit has exactly the steps that
-  you named. A line for a specimen that's in the file is refused exactly when it has no such fit to go
-  to, isn't understood or has ranges that break a rule. Any other `steps` or `drop` decides its fit.
+- **Decisions.** A fit is only replaced or dropped if you asked for that, by its file, specimen, kind
+  and name. It has to be a rejected fit, in a specimen whose faults are all in its fits. Several with
+  the same kind and name take your lines in order. A replaced fit has exactly the steps that you named.
+- **Mistakes in decisions.** Each fit's line is read as the decisions table says. If its specimen
+  exists, the line is a mistake exactly when it has no such fit to go to, isn't understood or has
+  ranges that break a rule. Every other `steps` or `drop` for that specimen takes effect.
 - **Specimens.** One is converted exactly when all of its fits are accepted or decided, its other
   lines are sound, and it has a name that the file uses once. Each name on a `specimen` line is either
   converted or rejected, just once.
 - **The converted file** has the opening comments and then each converted specimen, in order, with
   its own notes directly above it, and no rejected specimen's. Nothing in a specimen changes but
   what follows a fit's colon, except that a decided fit leaves its old line in a comment, as above.
-- **The round trip.** In a converted specimen, no two steps have the same label, and reading a fit's
-  ranges by those labels gives back just the steps of its mask, or those that you named.
+- **The round trip.** In a converted specimen, each name in a range stands for just one step. Reading
+  a fit's ranges back gives exactly the steps of its mask, or those that you named.
 - **The report** gets one section for each rejected specimen, which names it and lists each of its
   faulty lines and no others. A decided fit isn't faulty. For a line fit with gaps, it names exactly
   the missing steps. Specimens or steps with different names are never written the same way, whatever
   their encoding.
-- **The folder.** At any depth, a name is only ignored if it begins with a dot, and was either found
-  not to be an ordinary file, or was read and has no `specimen` line. Each other entry is listed as a
-  subfolder, or is reported as skipped, or is read, added to the report and, if any of its specimens
-  converted, handed over to be saved. The exit code is 1 if the report has anything that was left out,
-  and otherwise 0.
-- **Converted files' names.** The naming never gives a name twice, or one with a slash. A file gets
-  its path with `-` for every `/`, unless that's already given or longer than 255 bytes. Then it gets
-  a name of at most 255 bytes that isn't the usual name of any of the run's files. That a run uses
-  one naming for all of its files, and that the report gives the new names, is only tested.
+- **No file is passed over,** unless it's hidden. Each entry of a folder that the run enters is
+  reported as skipped, is entered in its turn, or is read. What's read goes to the report, and its
+  converted specimens go to be saved. A hidden name, which begins with a dot, is only ignored if it
+  has no `specimen` line, or the run judges that it isn't an ordinary file. That judgment, which
+  decides whether a hidden link is followed, is only tested.
+- **The exit code** is 1 if the report has anything that was left out, and otherwise 0.
+- **Converted files' names.** No name is given twice, and none has a slash. A file gets its usual
+  name, which is its path with `-` for every `/`, whenever that's free and fits in 255 bytes. A renamed
+  file never takes another file's usual name. It's only tested that a name that's too long gets cut to
+  fit, that a run keeps one list of names for all of its files, and that the report gives the new names.
 
 The proofs take the meaning of a legacy file from [src/layout.stet](src/layout.stet), of a sound
 specimen from [src/rules.stet](src/rules.stet), and of written ranges from
@@ -180,13 +182,13 @@ are compared with a model.
 - Which reason the report gives for a fault other than a gap, the rest of its wording, its summary
   line, file names that aren't ASCII, and which characters it shows as codes such as `‹b0›`.
 - That the right path is read, that only folders and special files are skipped unread, that one
-  report gathers all of the files, and that the bytes handed over reach the disk.
+  report gathers all of the files, and that what goes to be saved reaches the disk.
 - That subfolders are entered just when you ask, that their files come once each and in order, and
   that a converted file has the same bytes at any depth. Links are tested on examples.
 - What the worksheet holds, and that giving it back unedited gives the same converted files and report.
 - That each mistake in a decisions file is quoted and stops the run, with nothing left written. This
   is tested on examples, since the generated decisions have no mistakes.
-- Which hidden names are ordinary files, and that those with no specimen are left out of the report.
+- That hidden files with no specimen are left out of the report.
 - The legacy files are unchanged. The new folder appears whole or not at all, despite a kill, a power
   cut, a failing disk or a second run at the same time.
 - That a run finishes without a crash, even on damaged input. 21,000 specimens in 80 MB take about a
