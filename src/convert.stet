@@ -77,6 +77,13 @@ pub fn from_bytes(bytes: [u8], given: [FitLine] = []) -> Outcome {
     }
   }
 
+  // A specimen with a line that looks joined is never converted, whatever was decided.
+  claim every at, line in lines {
+    if layout.has_joined_line_below(lines, at) {
+      every specimen in result.conversion.converted { layout.specimen_name(line) != specimen.name }
+    }
+  }
+
   // A fit only differs from its mask, or is dropped, as the user decided for that very fit.
   claim every specimen in legacy.parse(bytes).specimens {
     every entry in specimen.entries {

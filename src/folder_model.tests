@@ -19,7 +19,19 @@ const line_endings: List<Text> = ["\n", "\r\n", "\r"]
 const mark = "\u{feff}"
 const pads: List<Text> = ["", " \t", "\u{1a}", "", mark, " \u{1a}{mark}\t{mark}{mark}\u{1a}"]
 
-type Extra = unknown_line | unusable_step | marked_step | wide_mask
+// What a file may end in, before a `specimen` line is joined to it.
+const joinable_ends: List<Text> = [
+  "# end\u{1a}",
+  "#{mark}",
+  "step 5 mT",
+  "step 5 mT: 3 4",
+  "step 5 mT: 3. \u{1a}",
+  "line high T: mask 3",
+  "plane high T: mask 1F",
+  "line high T:{mark}",
+]
+
+type Extra = unknown_line | unusable_step | marked_step | wide_mask | joined(u8)
 type Encoding = utf8 | utf8_with_mark | latin1
 type Steps = List<u8> where it.size <= 8
 type Filler = comment | blank
@@ -229,6 +241,11 @@ fn Extra.row(self) -> Row {
         ..copied(text, ["plane fit \"W\" has no hex mask of at most 128 bits, in \"{text}\""]),
         choice: Wish.drop.choice("plane W", text, []),
       }
+    }
+    :joined(end) => {
+      text = "{pick(joinable_ends, end)}specimen 1a"
+      quoted = text.replace("\u{1a}", "‹1a›").replace(mark, "‹ef›‹bb›‹bf›")
+      copied(text, ["\"{quoted}\" can't be understood, and may be two lines joined"])
     }
   }
 }

@@ -108,6 +108,40 @@ pub spec fn ends_in_short_mask(lines: [List<u8>]) -> Bool {
     and mask_digits(after_first_word(text_of(line)).cut(':').1 else "").size < 32
 }
 
+// True if `specimen` and a space or tab are at `at`.
+pub spec fn has_specimen_word(text: [u8], at: Int) -> Bool {
+  0 <= at and at + 8 < text.size and text[at..at + 8] == "specimen" and text[at + 8] is ' ' | '\t'
+}
+
+pub spec fn has_join_after_mark(text: [u8]) -> Bool {
+  any at in 1..text.size { has_specimen_word(text, at) and ends_in_mark(text[..at]) }
+}
+
+pub spec fn has_join(text: [u8]) -> Bool {
+  has_join_after_mark(text) or any at in 1..text.size {
+    has_specimen_word(text, at) and text[at - 1] is 'a'..='z' | 'A'..='Z' | '0'..='9'
+  }
+}
+
+// True if a comment, a step or a named fit seems to have a `specimen` line joined to it.
+pub spec fn looks_joined(line: [u8]) -> Bool {
+  text = text_of(line)
+  keyword = first_word(text)
+  if text.starts_with("#") { return has_join_after_mark(line) }
+  if keyword == "step" { return has_join(line) }
+  (keyword == "line" or keyword == "plane")
+    and after_first_word(text).cut(':').0.trim().size > 0
+    and has_join(line.cut(':').1 else "")
+}
+
+// True if a line looks joined, between the one at `start` and the next `specimen` line.
+pub spec fn has_joined_line_below(lines: [List<u8>], start: Int) -> Bool {
+  0 <= start and any at in start + 1..lines.size {
+    looks_joined(lines[at])
+      and every between in start + 1..at { specimen_name(lines[between]) is none }
+  }
+}
+
 // True if a line says `content`.
 pub spec fn says(line: [u8], content: Content) -> Bool {
   text = text_of(line)

@@ -1,6 +1,7 @@
 // Checks whole files against SPEC.md's rules. A mask is a string of 0s and 1s here, with the first
 // step on the left, and nothing is shared with the code that's checked.
 import ./convert
+import ./decisions
 import ./legacy
 import ./report { Report }
 
@@ -184,4 +185,21 @@ test "wherever a file is cut in a mask, that fit isn't converted" (fit: DrawnFit
       }
     }
   }
+}
+
+// The first file is cut after any word of its last lines, and either file may have its mark.
+test "joining files never gives a specimen another's steps, whatever is decided" {
+  last = each("step 10 mT: 351.2 54.1 2.31E", "line L: mask 5", "plane L: mask 0xA", "# the end")
+  cut = last.split(' ').list().first_items(each(2..=6)).join(" ")
+  (end, start) = (each("", "\u{1a}", " \u{1a}"), each("", "\u{feff}"))
+
+  // With no mark, a join after a comment or a colon goes unnoticed, as README.md says.
+  if end + start == "" and (last.starts_with("#") or cut.ends_with(":")) { return }
+
+  joined = "specimen A\nstep NRM\n{cut}{end}{start}specimen{each(" ", "\t")}B\nstep of B\n"
+  wish = each("undecided", "drop", "steps NRM")
+  given = "file a\nspecimen A\nline L: {wish}\nplane L: {wish}\n"
+  conversion = convert.from_bytes(joined, decisions.parse(given).fit_lines).conversion
+  expect conversion.converted.is_empty()
+  expect conversion.rejected.map(specimen => specimen.name) == ["A".bytes]
 }
