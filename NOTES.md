@@ -1,11 +1,7 @@
 # Notes
 
 ## Open questions about the spec
-- **With `--subfolders`, what's a converted file called if its name is taken, or too long for a
-  disk?** `site2/core1.txt` and `site2-core1.txt` would both become `site2-core1.txt`, and rule 4 lets
-  neither be lost. The first to be converted gets that name, and the other has a number in front, as
-  in `1~site2-core1.txt`. So does a name of more than 255 bytes, which also loses its start. The
-  summary counts those files, and the report gives each one's name.
+None.
 
 ## Rules that must always hold
 1. A converted fit uses just the steps that I chose: its ranges give back the same mask.
@@ -26,7 +22,8 @@
    files and report.
 10. A converted file has the same bytes however deep its legacy file lies, given the same decisions.
 11. `--subfolders` is the only way into a subfolder. A run without it gives what it did before there
-    was such an option, apart from the usage text.
+    was such an option, apart from the usage text and the rules below.
+12. A specimen with a line that looks joined is never converted, whatever I decide.
 
 Rules 1, 2, 3 and 7 yield to my decision, for that fit alone. The steps that I name for a line fit
 still have to be consecutive.
@@ -37,6 +34,9 @@ still have to be consecutive.
   fits that's undecided.
 - A name in two files is two specimens. Within one file, a repeated name is one, and is reported.
 - A misspelled `specimen` line starts no specimen, and rejects the one above it.
+- A line that looks joined is quoted even if no specimen is above it, or its file has none and is
+  skipped. It's never a note or a heading. The space or tab after its `specimen` counts even at the
+  line's end.
 - A step's name ends at its first colon. If it ends in 0x1A or a byte-order mark, it rejects its
   specimen, and the report says why.
 - A line or plane fit of just one step is accepted. Whether a fit is good science isn't judged.
@@ -45,8 +45,9 @@ still have to be consecutive.
 - A fit's mask counts all of its specimen's steps, even those that are listed below the fit.
 - Keywords are in lower case. Names are compared byte for byte, without the spaces around them.
 - Lines may end in LF, CR LF or CR, and any encoding that extends ASCII is kept.
-- Elsewhere inside a line, 0x1A and a byte-order mark are bytes like any other. The mark that opens a
-  file opens its converted file too, even if the first specimen is rejected.
+- Elsewhere inside a line, 0x1A and a byte-order mark are bytes like any other, unless they make it
+  look joined. The mark that opens a file opens its converted file too, even if the first specimen is
+  rejected.
 - The report is UTF-8. Bytes that aren't, invisible characters and the brackets `‹` and `›` are shown
   as a hex code for each byte, as in `100 ‹b0›C`. In a quoted line, a tab is shown as a space.
 - Before the first specimen, a line that isn't blank or a comment is reported and left out.
@@ -62,10 +63,10 @@ still have to be consecutive.
   which file is renamed. Renaming leaves nothing out, so it doesn't change the exit code.
 - A file that can't be read, such as a link out of LEGACY, stops the run, and nothing is written.
 - An ordinary file whose name begins with a dot is read, and stops the run if it can't be. If it has
-  a `specimen` line, it's treated as any other, and keeps its name. So is a link to such a file that
-  stays inside LEGACY. All else with such a name is ignored without a word, even a folder of legacy
-  files. That holds at every depth. LEGACY is refused if it has nothing else in it, or with
-  `--subfolders`, nothing else but subfolders.
+  a `specimen` line or one that looks joined, it's treated as any other, and keeps its name. So is a
+  link to such a file that stays inside LEGACY. All else with such a name is ignored without a word,
+  even a folder of legacy files. That holds at every depth. LEGACY is refused if it has nothing else in
+  it, or with `--subfolders`, nothing else but subfolders.
 - The output folder has to be new or empty, in a folder that exists, and can't be named as `.`.
   An empty one is replaced, so it can lose permissions that were set for sharing it with a group.
 - A converted file has no masks, so if it's converted again, its fits are reported and not misread.

@@ -52,8 +52,16 @@ the last step, or if one of its lines can't be understood. The report gives ever
 It's also rejected if the file's very last byte is a digit of a mask, and that mask has fewer than
 32 digits, since the file may have been cut off. If it's whole, decide that fit.
 
-A file whose name begins with a dot is converted like any other if it has a `specimen` line. Anything
-else with such a name, such as `.DS_Store` or `.git`, is ignored.
+Joining a file to one that has no last line ending puts its `specimen` line in the middle of another.
+So a line *looks joined* if `specimen` and a space or tab directly follow:
+- a mark in a comment, or
+- a mark, an ASCII letter or a digit, in a step's line or after a fit's colon.
+
+Such a line can't be understood. It starts no specimen, and rejects the one above it, whose fits can't
+be decided. The report quotes it. Split the line in two, and run again.
+
+A file whose name begins with a dot is treated like any other if it has a `specimen` line, or one that
+looks joined. Anything else with such a name, such as `.DS_Store` or `.git`, is ignored.
 
 ## Subfolders
 
@@ -84,7 +92,8 @@ steps, the fit's faults and the steps that its mask did choose. Fill it in, and 
     # was: line ChRM: mask 00000000000000000000000000000005
     line ChRM: steps NRM through 40 mT
 
-Comments, blank lines, line endings, spaces, marks and names work as in legacy files.
+Comments, blank lines, line endings, spaces, marks and names work as in legacy files, but no line
+looks joined.
 
 | Line | Meaning |
 |-|-|
@@ -116,6 +125,13 @@ error quotes every such line, with its number and reason.
 - **A cut outside a mask can go unnoticed.** A file that's cut between two lines, say, just seems to
   have fewer of them. So can a cut after the 32nd digit of a longer mask, or one that a line ending
   or an end-of-file byte was later added to.
+- **Some joins go unnoticed,** and the second specimen's steps and fits then go to the first. That
+  happens if a space comes directly before `specimen`, or if the line above was a `specimen` line or a
+  fit that stops short of its colon. With no mark between the files, it also happens after any comment,
+  and after a step or a fit that ends in anything but an ASCII letter or a digit, as in `54.specimen B`.
+  Such a fit is rejected for its mask, but you can decide it, so read the line that the report quotes.
+- **A sound line can look joined,** as `step NRM: 1 2 subspecimen 3` does. Reword it, as in
+  `sub-specimen 3`.
 - **A misspelled `specimen` line starts no specimen, and rejects the one above it.** The report
   quotes the line under that one, and doesn't count it.
 - **A hidden link that leaves the legacy folder is ignored,** even if it leads to a legacy file, whose
@@ -131,11 +147,11 @@ error quotes every such line, with its number and reason.
 ## What's proved, and what's tested
 
 In a run that finishes, these are proved for every file:
-- **Reading.** Each line is read as the table above says, whatever spaces and marks are at its ends.
-  Comments directly above a `specimen` line are its notes, unless they're the file's heading. Any other
-  line goes with the specimen above it. Every digit of a mask counts, so it's never trimmed. A mask is
-  unreadable exactly when it isn't a hex number of at most 128 bits, or the file ends in it and it has
-  fewer than 32 digits.
+- **Reading.** Each line is read as the table above says, whatever spaces and marks are at its ends,
+  unless it looks joined. Comments directly above a `specimen` line are its notes, unless they're the
+  file's heading. Any other line goes with the specimen above it. Every digit of a mask counts, so it's
+  never trimmed. A mask is unreadable exactly when it isn't a hex number of at most 128 bits, or the
+  file ends in it and it has fewer than 32 digits.
 - **Fits.** Of those with a readable mask, a line fit is accepted exactly when its set bits are one
   consecutive run within its own specimen's steps, and a plane fit exactly when it has a set bit,
   and none beyond them. If the file ends in a short mask, its last specimen is never converted,
@@ -148,7 +164,8 @@ In a run that finishes, these are proved for every file:
   ranges that break a rule. Every other `steps` or `drop` for that specimen takes effect.
 - **Specimens.** One is converted exactly when all of its fits are accepted or decided, its other
   lines are sound, and it has a name that the file uses once. Each name on a `specimen` line is either
-  converted or rejected, just once.
+  converted or rejected, just once. A specimen with a line that looks joined is never converted,
+  whatever you decide.
 - **The converted file** has the opening comments and then each converted specimen, in order, with
   its own notes directly above it, and no rejected specimen's. Nothing in a specimen changes but
   what follows a fit's colon, except that a decided fit leaves its old line in a comment, as above.
@@ -161,8 +178,8 @@ In a run that finishes, these are proved for every file:
 - **No file is passed over,** unless it's hidden. Each entry of a folder that the run enters is
   reported as skipped, is entered in its turn, or is read. What's read goes to the report, and its
   converted specimens go to be saved. A hidden name, which begins with a dot, is only ignored if it
-  has no `specimen` line, or the run judges that it isn't an ordinary file. That judgment, which
-  decides whether a hidden link is followed, is only tested.
+  has no `specimen` line and none that looks joined, or the run judges that it isn't an ordinary file.
+  That judgment, which decides whether a hidden link is followed, is only tested.
 - **The exit code** is 1 if the report has anything that was left out, and otherwise 0.
 - **Converted files' names.** No name is given twice, and none has a slash. A file gets its usual
   name, which is its path with `-` for every `/`, whenever that's free and fits in 255 bytes. A renamed
@@ -188,7 +205,8 @@ are compared with a model.
 - What the worksheet holds, and that giving it back unedited gives the same converted files and report.
 - That each mistake in a decisions file is quoted and stops the run, with nothing left written. This
   is tested on examples, since the generated decisions have no mistakes.
-- That hidden files with no specimen are left out of the report.
+- That hidden files with no specimen are left out of the report, and that a line that looks joined is
+  quoted even if its file has no `specimen` line.
 - The legacy files are unchanged. The new folder appears whole or not at all, despite a kill, a power
   cut, a failing disk or a second run at the same time.
 - That a run finishes without a crash, even on damaged input. 21,000 specimens in 80 MB take about a

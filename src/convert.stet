@@ -12,6 +12,7 @@ import ./step_names { Label }
 
 pub type Reason =
   | unknown_line
+  | joined_line
   | before_first_specimen
   | unnamed_specimen
   | repeated_specimen(first_line: Int)
@@ -119,7 +120,7 @@ pub fn from_bytes(bytes: [u8], given: [FitLine] = []) -> Outcome {
     prove not rules.is_sound_line(specimen.entries[1].lines[0], specimen.entries[1], true, decided)
   }
 
-  // Any specimen would keep its notes, and the one that a cut falls in is unsound.
+  // Any specimen would keep its notes, and one that a cut or a join falls in is unsound.
   prove every specimen in parsed.specimens {
     rules.converted_specimen(specimen, decided)
       .starts_with(layout.noted_specimen_line(lines, layout.first_use_of(specimen)))
@@ -137,6 +138,16 @@ pub fn from_bytes(bytes: [u8], given: [FitLine] = []) -> Outcome {
     }
   } by {
     rules.cut_entry_is_unsound(lines, entry, decided)
+  }
+
+  prove every specimen in parsed.specimens {
+    every entry in specimen.entries {
+      if layout.has_joined_line_below(lines, layout.start_of(entry)) {
+        not rules.is_sound(specimen, decided)
+      }
+    }
+  } by {
+    rules.joined_entry_is_unsound(lines, entry, decided)
   }
 
   prove every specimen in parsed.specimens {
@@ -214,7 +225,8 @@ pub fn file(file: legacy.File, decided: Decided = Map()) -> Conversion {
     if line.content is :blank | :comment {
       heading.extend(line.bytes)
     } else {
-      stray_lines.push(Problem { line, reason: :before_first_specimen })
+      reason: Reason = if line.content is :joined { :joined_line } else { :before_first_specimen }
+      stray_lines.push(Problem { line, reason })
     }
   }
 
@@ -316,6 +328,7 @@ fn rewrite_entry(
 
     reasons: List<Reason> = match line.content {
       :blank | :comment => []
+      :joined => [:joined_line]
       :unknown => [:unknown_line]
       :specimen(name) if name.is_empty() => [:unnamed_specimen]
       :specimen(_) => if first_use is some(number) { [:repeated_specimen(number)] } else { [] }

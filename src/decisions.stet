@@ -48,7 +48,7 @@ pub fn parse(bytes: [u8]) -> Decisions {
 
     number = index + 1
     (keyword, rest) = legacy.cut_word(padding.trim(line))
-    match legacy.parse_line(line) {
+    match legacy.parse_as_one_line(line) {
       :blank | :comment => {}
       :unknown if keyword == "file".bytes => {
         if rest.is_empty() { flaws[number] = :no_name }
@@ -65,7 +65,7 @@ pub fn parse(bytes: [u8]) -> Decisions {
       } else {
         flaws[number] = :no_specimen_above
       }
-      :step(_) | :unknown => flaws[number] = :unknown_line
+      :step(_) | :joined | :unknown => flaws[number] = :unknown_line
     }
   }
 

@@ -142,8 +142,12 @@ pub spec fn has_joined_line_below(lines: [List<u8>], start: Int) -> Bool {
   }
 }
 
-// True if a line says `content`.
+// True if a legacy file's line says `content`.
 pub spec fn says(line: [u8], content: Content) -> Bool {
+  if looks_joined(line) { content is :joined } else { says_as_one_line(line, content) }
+}
+
+pub spec fn says_as_one_line(line: [u8], content: Content) -> Bool {
   text = text_of(line)
   keyword = first_word(text)
   (name, details) = after_first_word(text).cut(':')
@@ -177,6 +181,10 @@ pub spec fn has_any_specimen(lines: [List<u8>]) -> Bool {
   any line in lines { specimen_name(line) is not none }
 }
 
+pub spec fn may_have_specimens(lines: [List<u8>]) -> Bool {
+  any line in lines { specimen_name(line) is not none or looks_joined(line) }
+}
+
 pub spec fn repeats_specimen(lines: [List<u8>], name: [u8]) -> Bool {
   any at, line in lines {
     specimen_name(line) == name and has_specimen(lines[..at], name)
@@ -184,7 +192,10 @@ pub spec fn repeats_specimen(lines: [List<u8>], name: [u8]) -> Bool {
 }
 
 pub spec fn is_blank(line: [u8]) -> Bool { text_of(line).size == 0 }
-pub spec fn is_comment(line: [u8]) -> Bool { text_of(line).starts_with("#") }
+
+pub spec fn is_comment(line: [u8]) -> Bool {
+  text_of(line).starts_with("#") and not looks_joined(line)
+}
 
 // Where the notes of the `specimen` line at `at` begin. They're the unbroken run of comments
 // directly above it, unless only blank lines are above that, which makes it the file's heading.

@@ -2,6 +2,7 @@
 // makes no sense is kept with its specimen, for the report.
 import u128 { U128 }
 import ./fits
+import ./joins
 import ./layout
 import ./padding
 import ./step_mask
@@ -13,7 +14,14 @@ pub type Mask =
 
 pub data Fit { kind: fits.Kind, name: [u8], mask: Mask }
 
-pub type Content = blank | comment | specimen(name: [u8]) | step(name: [u8]) | fit(Fit) | unknown
+pub type Content =
+  | blank
+  | comment
+  | specimen(name: [u8])
+  | step(name: [u8])
+  | fit(Fit)
+  | joined  // it may end one file, and have the next one's `specimen` line in it
+  | unknown
 
 // `bytes` is the line as it was written, with its ending, so that it can be copied exactly.
 pub data Line { number: Int, bytes: [u8], content: Content }
@@ -101,10 +109,10 @@ pub fn parse(bytes: [u8]) -> File {
 }
 
 // This needs far less memory than `parse`, for a large file that's not a lab's.
-pub fn has_specimens(bytes: [u8]) -> Bool {
-  claim result == layout.has_any_specimen(layout.file_lines(bytes))
+pub fn may_have_specimens(bytes: [u8]) -> Bool {
+  claim result == layout.may_have_specimens(layout.file_lines(bytes))
 
-  file_lines(bytes).any(line => parse_line(line) is :specimen(_))
+  file_lines(bytes).any(line => parse_line(line) is :specimen(_) | :joined)
 }
 
 pub fn file_lines(bytes: [u8]) -> List<[u8]> {
@@ -256,8 +264,23 @@ pub fn ending_of(line: [u8]) -> [u8] {
 }
 
 // `written` is a whole line, with its ending.
-pub fn parse_line(written: [u8]) -> Content {
+fn parse_line(written: [u8]) -> Content {
   claim layout.says(written, result)
+
+  content = parse_as_one_line(written)
+  looks_joined = match content {
+    :comment => joins.is_after_mark(written)
+    :step(_) => joins.is_after_mark_or_word(written)
+    :fit(_) => joins.is_after_mark_or_word(written.cut(':').1 else "")
+    else => false
+  }
+
+  if looks_joined { :joined } else { content }
+}
+
+// This never finds a line joined, and is how a decisions file is read.
+pub fn parse_as_one_line(written: [u8]) -> Content {
+  claim layout.says_as_one_line(written, result)
 
   line = padding.trim(written)
   if line.is_empty() { return :blank }

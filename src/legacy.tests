@@ -34,6 +34,22 @@ test "a mark inside a line is no space, and nor is part of a mark at its end" {
   expect parse_line(concat(["specimen ", piece, "\n"])) == :specimen(piece)
 }
 
+test "a line looks joined by what's directly before and after the word specimen" {
+  (before, after) = (u8(each(0..256)), each(" B", "\tB", " ", "s B", "\u{1a}B", ""))
+  if before is '\r' | '\n' { return }
+  end = concat([[before], "specimen", after, "\n"])
+  has_blank = after.starts_with(" ") or after.starts_with("\t")
+  expect (parse_line(concat(["# end", end])) is :joined) == (has_blank and before == 0x1a)
+  for start in ["step 5", "step 5: 1 specimen 2 ", "line L:", "plane L: mask 3"] {
+    expect (parse_line(concat([start, end])) is :joined)
+      == (has_blank and before is 0x1a | '0'..='9' | 'A'..='Z' | 'a'..='z')
+  }
+
+  for start in ["specimen A", "stpe 5", "line L"] {
+    expect parse_line(concat([start, end])) is not :joined
+  }
+}
+
 test "lines end in any of three ways, and keep their endings" {
   expect split_lines("a\r\nb\rc\n\nd").join("|") == "a\r\n|b\r|c\n|\n|d".bytes
   expect split_lines("").is_empty()

@@ -116,14 +116,15 @@ fn is_hidden(name: Str) -> Bool {
 fn is_ignored(folder: Path, name: Str) -> Bool {
   claim if not is_hidden(name) { succeeds and not result }
 
-  // An ordinary file is only ignored once it has been read, and found to have no specimen.
+  // An ordinary file is only ignored once it has been read, and found to have no sign of a
+  // specimen.
   claim if succeeds and result {
     is_ordinary_file(folder, name) returned false
-      or any io.read returned all { not layout.has_any_specimen(layout.file_lines(all)) }
+      or any io.read returned all { not layout.may_have_specimens(layout.file_lines(all)) }
   }
 
   if not is_hidden(name) { return false }
-  not (is_ordinary_file(folder, name) and legacy.has_specimens(io.read(path_of(folder, name))))
+  not (is_ordinary_file(folder, name) and legacy.may_have_specimens(io.read(path_of(folder, name))))
 }
 
 // A link counts if it leads to an ordinary file without leaving LEGACY.

@@ -222,7 +222,7 @@ fn has_other_faults(specimen: Specimen) -> Bool {
 fn is_other_fault(content: Content) -> Bool {
   match content {
     :blank | :comment | :fit(_) => false
-    :unknown => true
+    :joined | :unknown => true
     :specimen(name) => name.is_empty()
     :step(name) => not convert.step_faults(name).is_empty()
   }

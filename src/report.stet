@@ -44,6 +44,8 @@ pub fn Report.add_file(edit self, name: Str, conversion: Conversion) {
 
   if conversion.converted.is_empty() and conversion.rejected.is_empty() {
     @add_skipped_file(name, "it has no specimen line")
+    joined = conversion.stray_lines.filter(problem => problem.reason is :joined_line)
+    @sections.add(problem_lines(joined))
     return
   }
 
@@ -136,6 +138,7 @@ pub fn describe(problem: Problem) -> Text {
   quoted = quoted_line(problem.line.bytes)
   match problem.reason {
     :unknown_line => "{quoted} isn't a specimen, a step, a named fit or a comment"
+    :joined_line => "{quoted} can't be understood, and may be two lines joined"
     :before_first_specimen => "{quoted} belongs to no specimen"
     :unnamed_specimen => "the specimen has no name"
     :repeated_specimen(first_line) => "this name was already used on line {first_line}"

@@ -44,7 +44,7 @@ pub spec fn as_decided(line: Line, decided: Decided) -> Content {
 pub spec fn is_sound_line(line: Line, entry: Entry, is_repeat: Bool, decided: Decided) -> Bool {
   match as_decided(line, decided) {
     :blank | :comment => true
-    :unknown => false
+    :joined | :unknown => false
     :specimen(name) => name.size > 0 and not is_repeat
     :step(name) => step_names.is_plain_name(name) and not layout.ends_in_mark(name)
     :fit(fit) => is_sound_fit(fit, names_in(entry).size)
@@ -119,7 +119,21 @@ pub proof fn cut_entry_is_unsound(lines: [List<u8>], entry: Entry, decided: Deci
   prove layout.start_of(entry) + entry.lines.size == lines.size
 
   last = entry.lines[entry.lines.size - 1]
-  prove last.content is :unknown or (last.content is :fit(fit) and fit.mask is not :bits(_))
+  prove last.content is :joined | :unknown
+    or (last.content is :fit(fit) and fit.mask is not :bits(_))
+}
+
+pub proof fn joined_entry_is_unsound(lines: [List<u8>], entry: Entry, decided: Decided) {
+  require layout.is_entry_of(lines, entry)
+  require layout.has_joined_line_below(lines, layout.start_of(entry))
+  claim not is_sound_entry(entry, false, decided) and not is_sound_entry(entry, true, decided)
+
+  // A joined line is no comment, so it can't be among the next specimen's notes.
+  start = layout.start_of(entry)
+  prove any at in start + 1..start + entry.lines.size { layout.looks_joined(lines[at]) }
+  prove every at in start + 1..start + entry.lines.size {
+    if layout.looks_joined(lines[at]) { entry.lines[at - start].content is :joined }
+  }
 }
 
 // Reading a converted fit's ranges by their names gives back its mask, or the steps that were
