@@ -1,8 +1,10 @@
 // These tests run the real main on a simulated machine.
+import file_details
 import server/scenarios {
   CommandResult, check_all_or_nothing, check_concurrent, read_file, read_file_bytes, run_command,
   write_file,
 }
+import unix { FileControl }
 import ./folder_model { DrawnFile }
 
 const steps = "step NRM\nstep 20 mT\nstep 60 mT\n"
@@ -860,6 +862,47 @@ test "a file that can't be read stops the run, so that no specimen goes missing"
     expect run_command("in out") == refusal("\"{path}\": access is denied")
     expect run_command("in/ out") == refusal("\"{path.replace("/", "//")}\": access is denied")
     expect read_file("out/converted/one") is none
+  })
+}
+
+// The tests' working folder is /here. `at` needs a slash.
+fn make_link(at: Str, target: Str) {
+  (above, own) = at.cut_last('/')
+  scenarios.main_host().edit_disk((edit disk) => with Fs, Disk, FileInfo, FileControl = edit disk {
+    holder = io.Folder.open_to_edit(system.any_path(above))
+    expect FileControl.any_link_in(target, holder.handle, own else "") is :done
+  })
+}
+
+fn lock_folder(path: Str) {
+  scenarios.main_host().edit_disk((edit disk) => with Fs, Disk, FileInfo, FileControl = edit disk {
+    file_details.chmod(system.any_path(path), 0)
+  })
+}
+
+// `lab` is a link to the folder `disk`.
+fn with_store(scene: fn()) {
+  with_files([("disk/in/one", good), ("disk/in/.store/b", good)], () => {
+    make_link("./lab", "disk")
+    scene()
+  })
+}
+
+test "a hidden link is followed if it gives LEGACY's full path through a link" with scenarios {
+  with_store(() => {
+    make_link("disk/in/.b", "/here/lab/in/.store/b")
+    expect run_command("{each("lab/in", "/here/lab/in", "./lab//in/")} out")
+      == CommandResult { stdout: "2 specimens converted, 0 rejected\n" }
+    expect read_file("out/converted/.b") == good_converted
+  })
+}
+
+test "a hidden link into a folder that may not be entered stops the run" with scenarios {
+  with_store(() => {
+    make_link("disk/in/.b", ".store/b")
+    lock_folder("disk/in/.store")
+    expect run_command("disk/in out") == refusal("\"disk/in/.b\": access is denied")
+    expect read_file("out/report.txt") is none and converted_in("out").is_empty()
   })
 }
 

@@ -50,6 +50,15 @@ ln -s .loop hidden/.loop
 test "$(cat printed errors)" = '3 specimens converted, 0 rejected'
 test "$(ls -A found/converted | LC_ALL=C sort | tr '\n' ' ')" = '.absolute .git .relative '
 
+# A hidden link may give LEGACY's full path by way of a linked folder.
+mkdir -p disk/in/.store
+ln -s disk lab
+cp elsewhere disk/in/a.txt
+cp elsewhere disk/in/.store/b.txt
+ln -s "$(pwd -P)/lab/in/.store/b.txt" lab/in/.b.txt
+test "$("$PROGRAM" lab/in linked 2>&1)" = '2 specimens converted, 0 rejected'
+cmp linked/converted/a.txt linked/converted/.b.txt
+
 # A file whose name isn't UTF-8 takes decisions, which can't come from LEGACY by way of a link.
 mkdir gapped
 printf 'specimen A\nstep 100 \260C\nline L: mask 0\n' > "gapped/$latin1_name"
