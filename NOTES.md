@@ -24,6 +24,8 @@ None.
 11. `--subfolders` is the only way into a subfolder. A run without it gives what it did before there
     was such an option, apart from the usage text and the rules below.
 12. A specimen with a line that looks joined is never converted, whatever I decide.
+13. In a folder that the run enters, a hidden link that leads to a legacy file without leaving LEGACY
+    is never ignored.
 
 Rules 1, 2, 3 and 7 yield to my decision, for that fit alone. The steps that I name for a line fit
 still have to be consecutive.
@@ -64,9 +66,11 @@ still have to be consecutive.
 - A file that can't be read, such as a link out of LEGACY, stops the run, and nothing is written.
 - An ordinary file whose name begins with a dot is read, and stops the run if it can't be. If it has
   a `specimen` line or one that looks joined, it's treated as any other, and keeps its name. So is a
-  link to such a file that stays inside LEGACY. All else with such a name is ignored without a word,
-  even a folder of legacy files. That holds at every depth. LEGACY is refused if it has nothing else in
-  it, or with `--subfolders`, nothing else but subfolders.
+  link to such a file that stays inside LEGACY. A link that may or may not leave is reported. All else
+  with such a name is ignored without a word, even a folder of legacy files. That holds at every depth.
+  LEGACY is refused if it has nothing else in it, or with `--subfolders`, nothing else but subfolders.
+- A hidden link that goes into a locked folder stops the run, whatever is there, but one to that folder
+  itself is ignored. A chain of more than 40 links counts as a loop.
 - The output folder has to be new or empty, in a folder that exists, and can't be named as `.`.
   An empty one is replaced, so it can lose permissions that were set for sharing it with a group.
 - A converted file has no masks, so if it's converted again, its fits are reported and not misread.

@@ -61,7 +61,10 @@ Such a line can't be understood. It starts no specimen, and rejects the one abov
 be decided. The report quotes it. Split the line in two, and run again.
 
 A file whose name begins with a dot is treated like any other if it has a `specimen` line, or one that
-looks joined. Anything else with such a name, such as `.DS_Store` or `.git`, is ignored.
+looks joined. So is a hidden link that leads to such a file without leaving the legacy folder. If a
+locked folder or a failing disk keeps a hidden link from being followed, the run stops. One that
+[may or may not leave](#limits) is reported as skipped. Anything else with such a name, such as
+`.DS_Store`, `.git` or a link that's broken or loops, is ignored.
 
 ## Subfolders
 
@@ -135,7 +138,20 @@ error quotes every such line, with its number and reason.
 - **A misspelled `specimen` line starts no specimen, and rejects the one above it.** The report
   quotes the line under that one, and doesn't count it.
 - **A hidden link that leaves the legacy folder is ignored,** even if it leads to a legacy file, whose
-  specimens are then neither converted nor reported. Put a copy of that file in the folder.
+  specimens are then neither converted nor reported. Put a copy of that file in the folder. Leaving
+  and coming back, as in `../in/a.txt`, counts as leaving.
+- **It can't always be told whether a hidden link leaves,** since the run never looks outside the
+  legacy folder. The link is then reported as skipped. That only happens if it, or a link on its way,
+  has a full path that doesn't begin with the legacy folder's real one, and so may get there through a
+  linked folder. Such a path can still be settled in three ways:
+  - If it begins with the legacy folder as you typed it in full, it's followed.
+  - If you typed it from the working folder, as `lab/in`, and the path begins with the working
+    folder's real path and then `lab/in`, it's followed too. But it's skipped if the link goes on to
+    leave, or if the disk fails just as that beginning is checked. If the path has `lab/in` after
+    anything else, you may also see a warning about package.stet, which does no harm.
+  - If it ends in a slash, or names something directly in a folder above the legacy one, it's ignored.
+
+  To have a skipped link followed, type the legacy folder's full path as the link spells it.
 - **The system's own limits can stop a run with `--subfolders`.** That happens at a path too long to
   open, about 4,000 bytes on Linux, or if two converted files' names differ only in case and the new
   folder's disk ignores case. The error names the file, and nothing is written.
@@ -178,8 +194,8 @@ In a run that finishes, these are proved for every file:
 - **No file is passed over,** unless it's hidden. Each entry of a folder that the run enters is
   reported as skipped, is entered in its turn, or is read. What's read goes to the report, and its
   converted specimens go to be saved. A hidden name, which begins with a dot, is only ignored if it
-  has no `specimen` line and none that looks joined, or the run judges that it isn't an ordinary file.
-  That judgment, which decides whether a hidden link is followed, is only tested.
+  has no `specimen` line and none that looks joined, or the run judges that it leads to no ordinary file,
+  or out of the legacy folder. That judgment is only tested.
 - **The exit code** is 1 if the report has anything that was left out, and otherwise 0.
 - **Converted files' names.** No name is given twice, and none has a slash. A file gets its usual
   name, which is its path with `-` for every `/`, whenever that's free and fits in 255 bytes. A renamed
@@ -198,10 +214,13 @@ comments, marks, line endings, encodings, subfolders and decisions, go through t
 are compared with a model.
 - Which reason the report gives for a fault other than a gap, the rest of its wording, its summary
   line, file names that aren't ASCII, and which characters it shows as codes such as `‹b0›`.
-- That the right path is read, that only folders and special files are skipped unread, that one
-  report gathers all of the files, and that what goes to be saved reaches the disk.
+- That the right path is read, that only folders, special files and hidden links that may leave are
+  skipped unread, that one report gathers all of the files, and that what goes to be saved reaches the
+  disk.
 - That subfolders are entered just when you ask, that their files come once each and in order, and
-  that a converted file has the same bytes at any depth. Links are tested on examples.
+  that a converted file has the same bytes at any depth.
+- That a hidden link to a legacy file is never ignored unless it leaves. This is tested on generated
+  chains of links, and other links on examples.
 - What the worksheet holds, and that giving it back unedited gives the same converted files and report.
 - That each mistake in a decisions file is quoted and stops the run, with nothing left written. This
   is tested on examples, since the generated decisions have no mistakes.

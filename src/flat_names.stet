@@ -1,7 +1,7 @@
 // Names the converted files, which all go in one folder, however deep their legacy files lie.
 import system
 
-const max_name_bytes = 255  // This limit comes from the usual disks.
+pub const max_name_bytes = 255  // This limit comes from the usual disks.
 
 pub type FlatNames {
   pub readonly usual: Set<Text>,  // one for each legacy file, even those that are still to come

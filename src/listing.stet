@@ -1,10 +1,9 @@
 // Finds what a run has to convert or report. Here and in the rest of a run, a file's name is its
 // path from LEGACY, such as site2/core1.txt.
-import file_details
 import io
-import system
 import ./layout
 import ./legacy
+import ./links
 
 // Each folder's entries are in order, and a subfolder that's entered has its files in its place.
 pub fn files(folder: Path, enters_subfolders: Bool) -> List<Text> {
@@ -119,32 +118,30 @@ fn is_ignored(folder: Path, name: Str) -> Bool {
   // An ordinary file is only ignored once it has been read, and found to have no sign of a
   // specimen.
   claim if succeeds and result {
-    is_ordinary_file(folder, name) returned false
+    hidden_end(folder, name) returned :no_file
+      or hidden_end(folder, name) returned :outside
       or any io.read returned all { not layout.may_have_specimens(layout.file_lines(all)) }
   }
 
   if not is_hidden(name) { return false }
-  not (is_ordinary_file(folder, name) and legacy.may_have_specimens(io.read(path_of(folder, name))))
+  match hidden_end(folder, name) {
+    :file => not legacy.may_have_specimens(io.read(path_of(folder, name)))
+    :no_file | :outside => true
+    :unknown => false
+  }
 }
 
-// A link counts if it leads to an ordinary file without leaving LEGACY.
-fn is_ordinary_file(folder: Path, name: Str) -> Bool {
-  path = path_of(folder, name)
-  own = io.stat_no_follow(path) else return false
-  if own.kind is not :link { return own.kind is :file }
-
-  // Nothing outside may be looked at, even to see if a link is broken, and trying prints a warning.
-  target = file_details.link_target(path)
-  leaves = if target.starts_with("/") {
-    not target.starts_with(system.raw_name_bytes("{io.real_path(folder)}/"))
-  } else {
-    // It takes one `..` for each subfolder to get back to LEGACY, and one more to leave.
-    concat([target, "/"]).starts_with("../".repeat(name.count("/") + 1))
+// Only a link needs more than a look.
+fn hidden_end(folder: Path, name: Str) -> links.End {
+  own = io.stat_no_follow(path_of(folder, name)) else return :no_file
+  match own.kind {
+    :link => links.end_of(folder, name)
+    :file => :file
+    else => :no_file
   }
+}
 
-  if leaves { return false }
-
-  // Nor can a link be followed if it loops, or if it leaves by way of another.
-  followed = io.stat(path) catch io.Error { reason: :invalid | :denied, .. } { none }
-  followed is some(stat) and stat.kind is :file
+// Such a link can't be read, and is reported since it may have specimens.
+pub fn is_hidden_link_that_may_leave(folder: Path, name: Str) -> Bool {
+  is_hidden(name) and hidden_end(folder, name) is :unknown
 }

@@ -176,6 +176,11 @@ fn convert_file(
 
   claim save.calls.size <= 1 and Report.add_file.calls.size <= 1
 
+  if listing.is_hidden_link_that_may_leave(folder, name) {
+    findings.report.add_skipped_file(name, "it's a link that may lead out of LEGACY")
+    return
+  }
+
   path = listing.path_of(folder, name)
   if io.stat(path) is some(stat) and stat.kind is not :file {
     findings.report.add_skipped_file(

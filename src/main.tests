@@ -906,6 +906,44 @@ test "a hidden link into a folder that may not be entered stops the run" with sc
   })
 }
 
+test "a full path is told from LEGACY's own name, wherever else that is in it" with scenarios {
+  with_files([("disk/one", good), ("disk/.store/here", good)], () => {
+    make_link("./here", "disk")
+    make_link("disk/.b", "/here/here/.store/here")
+    expect run_command("here out2")
+      == CommandResult { stdout: "2 specimens converted, 0 rejected\n" }
+    lock_folder("disk/.store")
+    expect run_command("here out") == refusal("\"here/.b\": access is denied")
+  })
+}
+
+test "a hidden link is reported if its full path only ends as LEGACY's does" with scenarios {
+  with_store(() => {
+    make_link("disk/in/.b", "/here/old/lab/in/{each(".store/b", "none")}")
+    expect run_command("lab/in out").exit_code == 1
+    expect read_file("out/report.txt")
+      == "1 specimen converted, 0 rejected, 1 file skipped\n\n.b: {unsure}\n"
+  })
+}
+
+test "a hidden link is ignored if its full path plainly names no file in LEGACY" with scenarios {
+  with_store(() => {
+    make_link("disk/in/.up", "/here/disk")
+    make_link(
+      "disk/in/.b",
+      each(
+        "/",
+        "/here/elsewhere",
+        "/here/mirror/in/",
+        ".up/in/.store/b/",
+        "/here/disk/in/{"x".repeat(256)}",
+      ),
+    )
+    expect run_command("lab/in out")
+      == CommandResult { stdout: "1 specimen converted, 0 rejected\n" }
+  })
+}
+
 // How a link names something in LEGACY. `mirror` is a second link to `disk`.
 type Spelling = relative | real_path | typed_path | mirrored_path | out_and_back
 type Spellings = List<Spelling> where 1 <= it.size <= 4

@@ -59,6 +59,13 @@ ln -s "$(pwd -P)/lab/in/.store/b.txt" lab/in/.b.txt
 test "$("$PROGRAM" lab/in linked 2>&1)" = '2 specimens converted, 0 rejected'
 cmp linked/converted/a.txt linked/converted/.b.txt
 
+# If LEGACY is named another way, it can't be told whether that link leaves.
+code=0
+"$PROGRAM" disk/in unsure > printed 2> errors || code=$?
+test "$code" = 1
+test ! -s errors
+grep -qxF ".b.txt: skipped, because it's a link that may lead out of LEGACY" unsure/report.txt
+
 # A file whose name isn't UTF-8 takes decisions, which can't come from LEGACY by way of a link.
 mkdir gapped
 printf 'specimen A\nstep 100 \260C\nline L: mask 0\n' > "gapped/$latin1_name"
