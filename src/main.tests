@@ -469,6 +469,52 @@ test "each other mistake is put in words" with scenarios {
   )
 }
 
+const two_rejected = "specimen A\n{three_steps}line ChRM: mask 5\nline low: mask 0\n"
+const cut_off = "has no line ending, so the file may be cut off. If it's whole, end the line"
+
+test "a steps line with no ending is a mistake, even if spaces or marks end it" with scenarios {
+  line = each("line ChRM: steps NRM", "line ChRM: steps NRM thro", "line ChRM: steps")
+  expect_mistakes(
+    two_rejected,
+    "file a.txt\nspecimen A\n{line}{each("", " ", "\t\u{1a}", "\u{feff}")}",
+    "  line 3: \"{line}\" {cut_off}",
+  )
+}
+
+test "that's its reason, whatever else is wrong with it" with scenarios {
+  above = each("\n\n", "file b.txt\nspecimen A\n", "file a.txt\nspecimen A\n")
+  expect_mistakes(
+    two_rejected,
+    "{above}plane P: steps NRM",
+    "  line 3: \"plane P: steps NRM\" {cut_off}",
+  )
+}
+
+test "it still counts among the lines for fits that share a name" with scenarios {
+  expect_mistakes(
+    two_rejected.replace("low", "ChRM"),
+    "file a.txt\nspecimen A\nline ChRM: drop\nline ChRM: steps NRM",
+    "  line 4: \"line ChRM: steps NRM\" {cut_off}",
+  )
+}
+
+test "other lines need no ending" with scenarios {
+  given = "file a.txt\nspecimen A\nline ChRM: steps NRM{each("\n", "\r", "\r\n")}line low: drop"
+    + each("", "\n# steps", "\nspecimen A", "\nfile a.txt")
+  with_files([("in/a.txt", two_rejected), ("d.txt", given)], () => {
+    expect run_command(deciding)
+      == CommandResult { stdout: "1 specimen converted, 0 rejected, 2 fits decided\n" }
+    expect read_file("out/converted/a.txt") == """
+      specimen A
+      {three_steps}# was: line ChRM: mask 5
+      line ChRM: steps NRM
+      # dropped: line low: mask 0
+
+
+      """
+  })
+}
+
 test "a file whose name can't be written takes no decisions, even by a name that's like it"
     with scenarios {
   with_files(
