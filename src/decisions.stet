@@ -27,6 +27,13 @@ pub fn parse(bytes: [u8]) -> Decisions {
   claim decision_layout.are_fit_lines_of(layout.file_lines(bytes), result.fit_lines)
   claim if bytes.is_empty() { result.fit_lines.is_empty() }
 
+  // Steps are only taken from a line that's known to be whole.
+  claim every line in result.fit_lines {
+    if line.wish is :steps(_) {
+      layout.ending_of(layout.file_lines(bytes)[line.number - 1]).size > 0
+    }
+  }
+
   lines = legacy.file_lines(bytes)
   var fit_lines = List<FitLine>(), flaws = Map<Int, Flaw>()
   var file_above: [u8]? = none, specimen_above: [u8]? = none

@@ -40,3 +40,33 @@ test "a line goes to no other specimen's fit" {
   expect found.decided == Map.of_pairs([(4, Decision.drop)])
   expect found.specimens.size == 3
 }
+
+// Some of these begin as others do, so a cut can leave another step's name.
+const labels: List<Text> = ["2", "20", "20 mT #1", "20 mT #2", "NRM"]
+
+type Step = Int where 0 <= it < 5
+type Ranges = List<(Step, Step)> where it.size <= 3
+
+// With no ranges, the fit is dropped.
+data DrawnDecision { is_first_name: Bool, ranges: Ranges, ending: u8 }
+
+test "wherever a decisions file is cut, no fit is decided otherwise" (drawn: [DrawnDecision; 3]) {
+  endings = ["\n", "\r\n", "\r", " \u{1a}\n\u{feff}"]
+  var text = "specimen A\nstep 2\nstep 20\nstep 20 mT\nstep 20 mT\nstep NRM\n"
+  var sheet = "file a\nspecimen A\n"
+  for decision in drawn {
+    start = if decision.is_first_name { "plane P:" } else { "plane P2:" }
+    ranges = decision.ranges.map(((a, b)) => "{labels[min(a, b)]} through {labels[max(a, b)]}")
+    wish = if ranges.is_empty() { "drop" } else { "steps {ranges.join("; ")}" }
+    text.add("{start} mask 0\n")
+    sheet.add("{start} {wish}{endings[Int(decision.ending) % endings.size]}")
+  }
+
+  parsed = legacy.parse(text)
+  whole = file(parsed, decisions.parse(sheet).fit_lines).decided
+  expect whole.size == drawn.size
+  for size in 0..sheet.size {
+    cut = file(parsed, decisions.parse(sheet.bytes[..size]).fit_lines).decided
+    expect cut.all((number, decision) => whole.get(number) == decision)
+  }
+}
