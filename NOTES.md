@@ -26,6 +26,7 @@ None.
 12. A specimen with a line that looks joined is never converted, whatever I decide.
 13. In a folder that the run enters, a hidden link that leads to a legacy file without leaving LEGACY
     is never ignored.
+14. Wherever my decisions file is cut, no fit gets other steps than the whole file gave it.
 
 Rules 1, 2, 3 and 7 yield to my decision, for that fit alone. The steps that I name for a line fit
 still have to be consecutive.
@@ -80,6 +81,8 @@ still have to be consecutive.
 - An `undecided` line needs a fit to go to, as any other does, and so counts among the lines for fits
   that share a kind and name. If those lines are too few, each is a mistake. If they're too many, the
   extra ones are.
+- A `steps` line with no ending is said to be cut off, whatever else is wrong with it. It still counts
+  among the lines for fits that share a kind and name.
 - A range in a decision may begin and end at the same step. A step whose name is shared needs its
   number, as in `20 mT #2`, and any other can't have one.
 - The worksheet gives my steps in the usual form, and doesn't keep my comments. Its names, and the

@@ -111,6 +111,9 @@ and name, give a line for each, in order, or for none. Ranges are named as in a 
 may overlap or come in any order. Each must run forward, within the first 128 steps, and a line fit's
 steps must together be consecutive.
 
+A `steps` line needs a line ending, even if it's the last, since the file may have been cut off in it.
+Spaces or marks at its end won't do. Other lines need none.
+
 A specimen is converted once all its rejected fits are decided. Until then it's reported, with only
 the undecided ones. Each run's worksheet has your decisions in it, so you can carry on from there.
 
@@ -174,10 +177,12 @@ In a run that finishes, these are proved for every file:
   unless you decided that fit.
 - **Decisions.** A fit is only replaced or dropped if you asked for that, by its file, specimen, kind
   and name. It has to be a rejected fit, in a specimen whose faults are all in its fits. Several with
-  the same kind and name take your lines in order. A replaced fit has exactly the steps that you named.
+  the same kind and name take your lines in order. A replaced fit has exactly the steps that you named,
+  on a line that has its ending.
 - **Mistakes in decisions.** Each fit's line is read as the decisions table says. If its specimen
-  exists, the line is a mistake exactly when it has no such fit to go to, isn't understood or has
-  ranges that break a rule. Every other `steps` or `drop` for that specimen takes effect.
+  exists, the line is a mistake exactly when it has no such fit to go to, isn't understood, is a `steps`
+  line with no ending or has ranges that break a rule. Every other `steps` or `drop` for that specimen
+  takes effect.
 - **Specimens.** One is converted exactly when all of its fits are accepted or decided, its other
   lines are sound, and it has a name that the file uses once. Each name on a `specimen` line is either
   converted or rejected, just once. A specimen with a line that looks joined is never converted,
@@ -224,6 +229,7 @@ are compared with a model.
 - What the worksheet holds, and that giving it back unedited gives the same converted files and report.
 - That each mistake in a decisions file is quoted and stops the run, with nothing left written. This
   is tested on examples, since the generated decisions have no mistakes.
+- That wherever a decisions file is cut, no fit gets other steps than the whole file gave it.
 - That hidden files with no specimen are left out of the report, and that a line that looks joined is
   quoted even if its file has no `specimen` line.
 - The legacy files are unchanged. The new folder appears whole or not at all, despite a kill, a power

@@ -37,10 +37,11 @@ pub spec fn is_fit_line(lines: [List<u8>], at: Int) -> Bool {
     and last_specimen(lines[..at]) is not none
 }
 
-pub spec fn says_wish(details: [u8], wish: Wish) -> Bool {
+pub spec fn says_wish(details: [u8], has_ending: Bool, wish: Wish) -> Bool {
   text = details.trim()
   if text == "drop" { return wish is :drop }
   if text == "undecided" { return wish is :undecided }
+  if layout.first_word(text) == "steps" and not has_ending { return wish is :cut_off }
   if layout.first_word(text) != "steps" or layout.after_first_word(text).size == 0 {
     return wish is :unknown
   }
@@ -56,7 +57,7 @@ pub spec fn is_line_of(lines: [List<u8>], found: FitLine) -> Bool {
     and last_specimen(lines[..at]) == found.specimen
     and (found.kind == :line) == (keyword_of(lines[at]) == "line")
     and found.name == name.trim()
-    and says_wish(details else "", found.wish)
+    and says_wish(details else "", layout.ending_of(lines[at]).size > 0, found.wish)
 }
 
 // True if `found` are all of the fits' lines, in order.

@@ -74,7 +74,7 @@ pub spec fn is_verdict_on(
   match verdict {
     :undecided => line.wish is :undecided
     :decides(number, decision) => number == found.line.number and asks_for(line, labels, decision)
-    :refused(_) => line.wish is :unknown
+    :refused(_) => line.wish is :cut_off | :unknown
       or (line.wish is :steps(text) and not are_sound_ranges(line.kind, text, labels))
   }
 }

@@ -7,17 +7,22 @@ import ./legacy
 import ./padding
 
 // What follows a fit's colon. Its ranges can't be read until the specimen's steps are known.
-pub type Wish = steps(ranges: [u8]) | drop | undecided | unknown
+pub type Wish =
+  | steps(ranges: [u8])
+  | cut_off  // it asks for steps, but has no line ending, and may have lost some of them
+  | drop
+  | undecided
+  | unknown
 
 // A fit's line, with the names from the nearest `file` and `specimen` lines above it.
 pub data FitLine { number: Int, file: [u8], specimen: [u8], kind: Kind, name: [u8], wish: Wish }
 
-pub type Flaw = unknown_line | no_name | no_specimen_above
+pub type Flaw = unknown_line | no_name | no_specimen_above | cut_off
 
 pub type Decisions {
   pub readonly lines: List<[u8]>,
   pub readonly fit_lines: List<FitLine>,
-  pub readonly flaws: Map<Int, Flaw>,  // the other lines that can't be used, by their numbers
+  pub readonly flaws: Map<Int, Flaw>,  // the lines that no legacy file could make sound, by number
   by_file: Map<List<u8>, List<FitLine>>,
 }
   claim every line in @fit_lines { @by_file.has(line.file) }
@@ -66,11 +71,16 @@ pub fn parse(bytes: [u8]) -> Decisions {
         if name.is_empty() { flaws[number] = :no_name }
         specimen_above = name
       }
-      :fit(fit) => if file_above is some(file) and specimen_above is some(specimen) {
-        wish = parse_wish(rest.cut(':').1 else "")
-        fit_lines.push(FitLine { number, file, specimen, kind: fit.kind, name: fit.name, wish })
-      } else {
-        flaws[number] = :no_specimen_above
+      :fit(fit) => {
+        wish =
+          parse_wish(rest.cut(':').1 else "", has_ending: not legacy.ending_of(line).is_empty())
+        if file_above is some(file) and specimen_above is some(specimen) {
+          fit_lines.push(FitLine { number, file, specimen, kind: fit.kind, name: fit.name, wish })
+        } else {
+          flaws[number] = :no_specimen_above
+        }
+
+        if wish is :cut_off { flaws[number] = :cut_off }
       }
       :step(_) | :joined | :unknown => flaws[number] = :unknown_line
     }
@@ -87,12 +97,14 @@ pub fn Decisions.for_file(self, name: [u8]) -> List<FitLine> {
   @by_file.get(name) else []
 }
 
-fn parse_wish(details: [u8]) -> Wish {
-  claim decision_layout.says_wish(details, result)
+fn parse_wish(details: [u8], has_ending: Bool) -> Wish {
+  claim decision_layout.says_wish(details, has_ending, result)
 
   text = details.trim()
   if text == "drop".bytes { return :drop }
   if text == "undecided".bytes { return :undecided }
   (keyword, ranges) = legacy.cut_word(text)
-  if keyword == "steps".bytes and not ranges.is_empty() { :steps(ranges) } else { :unknown }
+  if keyword != "steps".bytes { return :unknown }
+  if not has_ending { return :cut_off }
+  if ranges.is_empty() { :unknown } else { :steps(ranges) }
 }

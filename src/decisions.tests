@@ -11,7 +11,7 @@ test "a fit's line goes by the nearest file and specimen" {
 
 test "endings, spaces, marks and comments are as in a legacy file" {
   end = each("\n", "\r\n", "\r", " \u{1a}\n\u{feff}\t")
-  text = "\u{feff}# file b{end}file\t a: #1{end}{end}specimen  S 1{end}plane\thigh T :steps\tNRM; 5 \u{1a}"
+  text = "\u{feff}# file b{end}file\t a: #1{end}{end}specimen  S 1{end}plane\thigh T :steps\tNRM; 5 \u{1a}{end}"
   decisions = parse(text)
   expect decisions.flaws.is_empty()
   expect decisions.fit_lines == [
@@ -27,10 +27,14 @@ test "endings, spaces, marks and comments are as in a legacy file" {
 }
 
 test "what may follow a fit's colon" {
-  expect parse_wish(" drop") is :drop
-  expect parse_wish("\tundecided ") is :undecided
-  expect parse_wish(" steps  drop") == :steps("drop")
-  expect parse_wish(each("", "steps", "Drop", "drop it", "drop # why", "mask 3", "NRM")) is :unknown
+  has_ending = each(true, false)
+  expect parse_wish(" drop", has_ending) is :drop
+  expect parse_wish("\tundecided ", has_ending) is :undecided
+  expect parse_wish(" steps  drop", has_ending)
+    == if has_ending { :steps("drop") } else { :cut_off }
+  expect parse_wish("steps", has_ending) == if has_ending { :unknown } else { :cut_off }
+  expect parse_wish(each("", "Drop", "drop it", "drop # why", "mask 3", "NRM"), has_ending)
+    is :unknown
 }
 
 test "a fit's line needs a file and then a specimen" {

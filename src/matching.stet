@@ -186,7 +186,7 @@ fn judge_line(
   if line_count < namesakes.size { return :refused(:too_few(namesakes.size)) }
   target = namesakes.get(place) else return :refused(:taken)
   match line.wish {
-    :unknown => :refused(:unknown_wish)
+    :cut_off | :unknown => :refused(:unknown_wish)
     :undecided => :undecided
     :drop => :decides(target.line.number, :drop)
     :steps(ranges) => {

@@ -7,13 +7,12 @@ import ./visible { shown }
 
 type Mistake = flaw(Flaw) | no_specimen | refused(Refusal)
 
-// There's a place for each line of the file.
+// There's a place for each line of the file. A line's flaw outranks what's kept here.
 pub type Mistakes { by_line: List<Mistake?> }
 
 // A fit's line counts as a mistake until some legacy file has a fit for it.
 pub fn Mistakes.new(given: Decisions) -> Mistakes {
   var by_line = List<Mistake?>.filled(given.lines.size, none)
-  for number, flaw in given.flaws { by_line[number - 1] = :flaw(flaw) }
   for line in given.fit_lines { by_line[line.number - 1] = :no_specimen }
   Mistakes { by_line }
 }
@@ -29,7 +28,8 @@ pub data FaultyLines { text: Text }
 // Fails unless every line is sound, and each fit's line has gone to a fit.
 pub fn Mistakes.check(self, given: Decisions) {
   var text = ""
-  for index, found in @by_line {
+  for index, judged in @by_line {
+    found: Mistake? = if given.flaws.get(index + 1) is some(flaw) { :flaw(flaw) } else { judged }
     if found is some(mistake) {
       text.add("\n  line {index + 1}: {report.quoted_line(given.lines[index])} {describe(mistake)}")
     }
@@ -45,6 +45,7 @@ fn describe(mistake: Mistake) -> Text {
     :flaw(:unknown_line) => "isn't a file, a specimen, a named fit or a comment"
     :flaw(:no_name) => "needs a name"
     :flaw(:no_specimen_above) => "needs a file line and then a specimen line above it"
+    :flaw(:cut_off) => "has no line ending, so the file may be cut off. If it's whole, end the line"
     :no_specimen => "{no_fit}: LEGACY has no such file, or that file has no such specimen"
     :refused(:no_fit) => "{no_fit}: no fit of that kind and name is rejected in its specimen"
     :refused(:taken) => "{no_fit}: each one of that kind and name is already taken"
