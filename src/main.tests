@@ -559,6 +559,25 @@ test "whatever a fit's line holds, its worksheet can be given back" (picks: [u8;
   })
 }
 
+test "an option that's given twice is refused" with scenarios {
+  (options, name) = each(
+    ("--decisions whole.txt --decisions low.txt", "--decisions"),
+    ("--decisions=missing.txt --subfolders --decisions low.txt", "--decisions"),
+    ("--decisions low.txt --decisions low.txt", "--decisions"),
+    ("--subfolders --subfolders", "--subfolders"),
+  )
+  low = "file a.txt\nspecimen A\nline low: drop\n"
+  with_files(
+    [("in/a.txt", two_rejected), ("whole.txt", "{low}line ChRM: steps NRM\n"), ("low.txt", low)],
+    () => {
+      run = run_command("in out {options}")
+      expect (run.exit_code, run.stdout) == (2, "")
+      expect run.stderr.contains("{name} was given twice")
+      expect read_file("out/report.txt") is none
+    },
+  )
+}
+
 test "a decisions file has to be readable, and outside LEGACY" with scenarios {
   with_files([("in/one", good), ("in/.d", ""), ("in/sub/d", "")], () => {
     expect run_command(deciding) == refusal("\"d.txt\": no such file or folder")
