@@ -21,8 +21,8 @@ Build it with `stet build`, which writes tmp/main. Then name the legacy folder a
       line 14: line fit "ChRM" isn't consecutive, and is missing 20 mT
 
 It exits with 0 if everything was converted, 1 if something was left out, and 2 if the run
-couldn't be finished or your decisions have a mistake. If only its last message can't be printed, the
-folder is whole and the code is 101, or 141 for a closed pipe.
+couldn't be finished, an option is given twice or your decisions have a mistake. If only its last
+message can't be printed, the folder is whole and the code is 101, or 141 for a closed pipe.
 
 It needs about six times as much memory as its largest file, or more if the lines are short: 13 times
 for steps with no measurements, and 27 for a table of numbers. Every file is read whole, even a

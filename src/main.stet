@@ -210,12 +210,25 @@ fn save(edit tree: TreeWriter, name: Str, contents: [u8]) {
   tree.add_file(name, add => add(contents))
 }
 
+fn read_options() -> Options {
+  options = cli.read<Options>("demag-ranges", reject_repeats: true)
+
+  // That lets a flag be repeated. Whatever follows `--` is an operand.
+  words = Env.args()
+  end = words.find_where(word => word == "--") else words.size
+  if words[..end].count(word => word == "--subfolders") > 1 {
+    fail cli.invalid("demag-ranges", "--subfolders was given twice")
+  }
+
+  options
+}
+
 fn main() -> u8 {
   claim after convert_folder returned report {
     result == if report.has_problems() { 1 } else { 0 }
   }
 
-  options = cli.read<Options>("demag-ranges") catch e { return cli.report(e) }
+  options = read_options() catch e { return cli.report(e) }
   out = options.out.path()
   report = convert_folder(
     options.legacy.path(),

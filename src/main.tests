@@ -578,6 +578,13 @@ test "an option that's given twice is refused" with scenarios {
   )
 }
 
+test "an operand that's spelled like an option is no repeat of it" with scenarios {
+  with_tool(() => {
+    expect run_command("--subfolders in -- --subfolders").exit_code == 0
+    expect read_file("--subfolders/converted/one") == good_converted
+  })
+}
+
 test "a decisions file has to be readable, and outside LEGACY" with scenarios {
   with_files([("in/one", good), ("in/.d", ""), ("in/sub/d", "")], () => {
     expect run_command(deciding) == refusal("\"d.txt\": no such file or folder")
