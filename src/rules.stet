@@ -128,9 +128,8 @@ pub proof fn joined_entry_is_unsound(lines: [List<u8>], entry: Entry, decided: D
   require layout.has_joined_line_below(lines, layout.start_of(entry))
   claim not is_sound_entry(entry, false, decided) and not is_sound_entry(entry, true, decided)
 
-  // A joined line is no comment, so it can't be among the next specimen's notes.
+  // The entry has the joined line, which is no comment and so can't be the next specimen's note.
   start = layout.start_of(entry)
-  prove any at in start + 1..start + entry.lines.size { layout.looks_joined(lines[at]) }
   prove every at in start + 1..start + entry.lines.size {
     if layout.looks_joined(lines[at]) { entry.lines[at - start].content is :joined }
   }
