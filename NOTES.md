@@ -22,7 +22,7 @@ None.
    files and report.
 10. A converted file has the same bytes however deep its legacy file lies, given the same decisions.
 11. `--subfolders` is the only way into a subfolder. A run without it gives what it did before there
-    was such an option, apart from the usage text and the rules below.
+    was such an option, apart from the usage text, rules 12 to 14 and an option that's given twice.
 12. A specimen with a line that looks joined is never converted, whatever I decide.
 13. In a folder that the run enters, a hidden link that leads to a legacy file without leaving LEGACY
     is never ignored.
@@ -70,8 +70,8 @@ still have to be consecutive.
   link to such a file that stays inside LEGACY. A link that may or may not leave is reported. All else
   with such a name is ignored without a word, even a folder of legacy files. That holds at every depth.
   LEGACY is refused if it has nothing else in it, or with `--subfolders`, nothing else but subfolders.
-- A hidden link that goes into a locked folder stops the run, whatever is there, but one to that folder
-  itself is ignored. A chain of more than 40 links counts as a loop.
+- A hidden link into a folder that I may not enter stops the run, whatever is there, but one to that
+  folder itself is ignored. A chain of more than 40 links counts as a loop.
 - The output folder has to be new or empty, in a folder that exists, and can't be named as `.`.
   An empty one is replaced, so it can lose permissions that were set for sharing it with a group.
 - A converted file has no masks, so if it's converted again, its fits are reported and not misread.

@@ -62,9 +62,9 @@ be decided. The report quotes it. Split the line in two, and run again.
 
 A file whose name begins with a dot is treated like any other if it has a `specimen` line, or one that
 looks joined. So is a hidden link that leads to such a file without leaving the legacy folder. If a
-locked folder or a failing disk keeps a hidden link from being followed, the run stops. One that
-[may or may not leave](#limits) is reported as skipped. Anything else with such a name, such as
-`.DS_Store`, `.git` or a link that's broken or loops, is ignored.
+folder that you may not enter, or a failing disk, keeps a hidden link from being followed, the run
+stops. One that [may or may not leave](#limits) is reported as skipped. Anything else with such a name,
+such as `.DS_Store`, `.git` or a link that's broken or loops, is ignored.
 
 ## Subfolders
 
@@ -132,10 +132,11 @@ error quotes every such line, with its number and reason.
   have fewer of them. So can a cut after the 32nd digit of a longer mask, or one that a line ending
   or an end-of-file byte was later added to.
 - **Some joins go unnoticed,** and the second specimen's steps and fits then go to the first. That
-  happens if a space comes directly before `specimen`, or if the line above was a `specimen` line or a
-  fit that stops short of its colon. With no mark between the files, it also happens after any comment,
-  and after a step or a fit that ends in anything but an ASCII letter or a digit, as in `54.specimen B`.
-  Such a fit is rejected for its mask, but you can decide it, so read the line that the report quotes.
+  happens if a space comes directly before `specimen`, or if the first file ends in a `specimen` line or
+  in a fit that stops short of its colon. With no mark between the files, it also happens after any
+  comment, and after a step or a fit that ends in anything but an ASCII letter or a digit, as in
+  `54.specimen B`. Such a fit is rejected for its mask, but you can decide it, so read the line that the
+  report quotes.
 - **A sound line can look joined,** as `step NRM: 1 2 subspecimen 3` does. Reword it, as in
   `sub-specimen 3`.
 - **A misspelled `specimen` line starts no specimen, and rejects the one above it.** The report
@@ -199,8 +200,8 @@ In a run that finishes, these are proved for every file:
 - **No file is passed over,** unless it's hidden. Each entry of a folder that the run enters is
   reported as skipped, is entered in its turn, or is read. What's read goes to the report, and its
   converted specimens go to be saved. A hidden name, which begins with a dot, is only ignored if it
-  has no `specimen` line and none that looks joined, or the run judges that it leads to no ordinary file,
-  or out of the legacy folder. That judgment is only tested.
+  has no `specimen` line and none that looks joined, or the run judges that it leads to no ordinary
+  file, or out of the legacy folder. That judgment is only tested.
 - **The exit code** is 1 if the report has anything that was left out, and otherwise 0.
 - **Converted files' names.** No name is given twice, and none has a slash. A file gets its usual
   name, which is its path with `-` for every `/`, whenever that's free and fits in 255 bytes. A renamed

@@ -131,7 +131,7 @@ fn is_ignored(folder: Path, name: Str) -> Bool {
   }
 }
 
-// Only a link needs more than a look.
+// What a hidden name stands for, whether or not it's a link.
 fn hidden_end(folder: Path, name: Str) -> links.End {
   own = io.stat_no_follow(path_of(folder, name)) else return :no_file
   match own.kind {
