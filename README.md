@@ -151,8 +151,8 @@ error quotes every such line, with its number and reason.
   - If it begins with the legacy folder as you typed it in full, it's followed.
   - If you typed it from the working folder, as `lab/in`, and the path begins with the working
     folder's real path and then `lab/in`, it's followed too. But it's skipped if the link goes on to
-    leave, or if the disk fails just as that beginning is checked. If the path has `lab/in` after
-    anything else, you may also see a warning about package.stet, which does no harm.
+    leave, or if the disk fails just as that beginning is checked. When a path with `lab/in` in it is
+    skipped, you may also see a warning about package.stet, which does no harm.
   - If it ends in a slash, or names something directly in a folder above the legacy one, it's ignored.
 
   To have a skipped link followed, type the legacy folder's full path as the link spells it.

@@ -1047,7 +1047,8 @@ fn Spelling.of(self, path: Str, depth: Int) -> Text {
 
 fn fate_of(chain: [Spelling], target: Target, is_typed_in_full: Bool) -> Fate {
   inside = chain[..chain.find_where(each => each is :mirrored_path | :out_and_back) else chain.size]
-  if chain.get(inside.size) is some(:mirrored_path) { return :skipped }
+  ends_in_slash = inside.size + 1 == chain.size and target.path.ends_with("/")
+  if chain.get(inside.size) is some(:mirrored_path) and not ends_in_slash { return :skipped }
   if inside.size < chain.size or target is :outside {
     // Only a link that can be followed to its end shows that /here is the working folder.
     return if inside.has(:typed_path) and not is_typed_in_full { :skipped } else { :ignored }
