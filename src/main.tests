@@ -5,12 +5,10 @@ import server/scenarios {
   write_file,
 }
 import unix { FileControl }
+import ./end_to_end/samples {
+  converted_sample, gap, gapped, good, good_converted, sample, steps, two_rejected,
+}
 import ./folder_model { DrawnFile }
-
-const steps = "step NRM\nstep 20 mT\nstep 60 mT\n"
-const good = "specimen A\n{steps}line L: mask 7\n"
-const good_converted = "specimen A\n{steps}line L: steps NRM through 60 mT\n"
-const gapped = "specimen B\n{steps}line L: mask 5\n"
 
 fn with_tool(scene: fn()) {
   scenarios.run(main, autostart: false, files: [("in/one", good)], scene)
@@ -51,10 +49,10 @@ test "what can't be converted is reported, and the rest is converted" with scena
       {summary}
 
       report.txt: specimen B
-        line 5: line fit "L" isn't consecutive, and is missing 20 mT
+      {gap}
 
       two: specimen B
-        line 5: line fit "L" isn't consecutive, and is missing 20 mT
+      {gap}
 
       zone: skipped, because it's a folder
 
@@ -144,7 +142,7 @@ test "anything that's left out is enough for exit code 1" with scenarios {
 test "a mask of 129 bits is reported, though its low bits would do" with scenarios {
   with_tool(() => {
     fit = "line L: mask 100000000000000000000000000000001"
-    write_file("in/one", "specimen A\n{steps}{fit}\n")
+    write_file("in/one", "specimen A\n{steps(3)}{fit}\n")
     expect run_command("in out").exit_code == 1
     expect read_file("out/converted/one") is none
     expect read_file("out/report.txt") == """
@@ -158,9 +156,10 @@ test "a mask of 129 bits is reported, though its low bits would do" with scenari
 }
 
 test "a note stays with the specimen below it" with scenarios {
-  (a, c) = ("# A is weathered\nspecimen A\n{steps}", "# lightning, discard\nspecimen C\n{steps}")
-  b = "# B is from the baked contact\nspecimen B\n{steps}"
-  d = "# D was cut twice\n# and remeasured\nspecimen D\n{steps}"
+  (a, c) =
+    ("# A is weathered\nspecimen A\n{steps(3)}", "# lightning, discard\nspecimen C\n{steps(3)}")
+  b = "# B is from the baked contact\nspecimen B\n{steps(3)}"
+  d = "# D was cut twice\n# and remeasured\nspecimen D\n{steps(3)}"
   with_tool(() => {
     write_file(
       "in/one",
@@ -168,7 +167,7 @@ test "a note stays with the specimen below it" with scenarios {
     )
     expect run_command("in out") == left_out("2 specimens converted, 2 rejected")
     expect read_file("out/converted/one")
-      == "# Site 1\n\n{b}line L: steps NRM through 60 mT\n\n{d}line L: steps 20 mT through 60 mT\n"
+      == "# Site 1\n\n{b}line L: steps NRM through 40 mT\n\n{d}line L: steps 20 mT through 40 mT\n"
   })
 }
 
@@ -193,19 +192,18 @@ test "a hidden file's specimen is reported, even if the folder has no other file
       0 specimens converted, 1 rejected
 
       .site2.txt: specimen B
-        line 5: line fit "L" isn't consecutive, and is missing 20 mT
+      {gap}
 
       """
   })
 }
 
-const five_steps = "step NRM\nstep 10 mT\nstep 20 mT\nstep 30 mT\nstep 40 mT\n"
-const five_converted = "specimen A\n{five_steps}line ChRM: steps NRM through 40 mT"
+const five_converted = "specimen A\n{steps(5)}line ChRM: steps NRM through 80 mT"
 
 test "a file that's cut off in its last mask is reported" with scenarios {
   fit = "line ChRM: mask {"0".repeat(30)}1"
   with_tool(() => {
-    write_file("in/one", "specimen A\n{five_steps}{fit}f\nspecimen B\n{five_steps}{fit}")
+    write_file("in/one", "specimen A\n{steps(5)}{fit}f\nspecimen B\n{steps(5)}{fit}")
     expect run_command("in out") == left_out("1 specimen converted, 1 rejected")
     expect read_file("out/converted/one") == "{five_converted}\n"
     expect read_file("out/report.txt") == """
@@ -222,7 +220,7 @@ test "a last mask is accepted if it has 32 digits, or anything follows it" with 
   whole = "{"0".repeat(30)}1f"
   (mask, ending) = each((whole, ""), ("0x{whole}", ""), ("1f", "\n"), ("1f", "\r"), ("1f", " "))
   with_tool(() => {
-    write_file("in/one", "specimen A\n{five_steps}line ChRM: mask {mask}{ending}")
+    write_file("in/one", "specimen A\n{steps(5)}line ChRM: mask {mask}{ending}")
     expect run_command("in out") == CommandResult { stdout: "1 specimen converted, 0 rejected\n" }
     expect read_file("out/converted/one") == "{five_converted}{ending}"
   })
@@ -231,26 +229,26 @@ test "a last mask is accepted if it has 32 digits, or anything follows it" with 
 test "a DOS end-of-file byte is ignored, and copied" with scenarios {
   with_tool(() => {
     write_file("in/one", good.replace("\n", "\r\n") + "\u{1a}")
-    write_file("in/two", "specimen B\n{steps}line L: mask 3\u{1a}")
+    write_file("in/two", "specimen B\n{steps(3)}line L: mask 3\u{1a}")
     expect run_command("in out") == CommandResult { stdout: "2 specimens converted, 0 rejected\n" }
     expect read_file("out/converted/one") == good_converted.replace("\n", "\r\n") + "\u{1a}"
     expect read_file("out/converted/two")
-      == "specimen B\n{steps}line L: steps NRM through 20 mT\u{1a}"
+      == "specimen B\n{steps(3)}line L: steps NRM through 20 mT\u{1a}"
   })
 }
 
 test "the byte-order marks of joined files are ignored, and copied" with scenarios {
-  last = "\u{feff}specimen C\n{steps}line L:"
+  last = "\u{feff}specimen C\n{steps(3)}line L:"
   with_tool(() => {
     write_file("in/one", "\u{feff}{good}\u{feff}{gapped}{last} mask 6\n")
     expect run_command("in out") == left_out("2 specimens converted, 1 rejected")
     expect read_file("out/converted/one")
-      == "\u{feff}{good_converted}{last} steps 20 mT through 60 mT\n"
+      == "\u{feff}{good_converted}{last} steps 20 mT through 40 mT\n"
     expect read_file("out/report.txt") == """
       2 specimens converted, 1 rejected
 
       one: specimen B
-        line 10: line fit "L" isn't consecutive, and is missing 20 mT
+        line 10: line fit "ChRM" isn't consecutive, and is missing 20 mT
 
       """
   })
@@ -271,13 +269,10 @@ fn listed_in(path: Str) -> List<Text> {
     .map(line => "{line}")
 }
 
-const three_steps = "step NRM\nstep 20 mT\nstep 40 mT\n"
-const four_steps = "{three_steps}step 60 mT\n"
-
-const site4 = "specimen A\n{four_steps}line ChRM: mask f\n"
-  + "specimen B\n{four_steps}line ChRM: mask d\nplane circle: mask 5\n"
-  + "specimen C\n{four_steps}line ChRM: mask c\nline low: mask 1f\n"
-  + "# D is from the baked contact\nspecimen D\n{four_steps}line ChRM: mask e\n"
+const site4 = "specimen A\n{steps(4)}line ChRM: mask f\n"
+  + "specimen B\n{steps(4)}line ChRM: mask d\nplane circle: mask 5\n"
+  + "specimen C\n{steps(4)}line ChRM: mask c\nline low: mask 1f\n"
+  + "# D is from the baked contact\nspecimen D\n{steps(4)}line ChRM: mask e\n"
 
 fn with_files(files: [(Str, [u8])], scene: fn()) {
   scenarios.run(main, autostart: false, files: files, scene)
@@ -298,7 +293,7 @@ test "a run lists the fits that can be decided" with scenarios {
 
 test "there's no worksheet if the faults aren't just in fits" with scenarios {
   text = "specimen A\nstep NRM: 351.2\nstep NRM\u{1a}: 350.9\nline ChRM: mask 2\n"
-    + "specimen B\n{three_steps}stpe 60 mT\nline ChRM: mask 5\nspecimen C\nstep NRM\nline ChRM: mask 1\n"
+    + "specimen B\n{steps(3)}stpe 60 mT\nline ChRM: mask 5\nspecimen C\nstep NRM\nline ChRM: mask 1\n"
   with_files([("in/a.txt", text)], () => {
     expect run_command("in out") == left_out("1 specimen converted, 2 rejected")
     expect read_file("out/decisions.txt") is none
@@ -340,18 +335,18 @@ test "a specimen is converted once its fits are decided" with scenarios {
       == CommandResult { stdout: "4 specimens converted, 0 rejected, 2 fits decided\n" }
     expect read_file("out/converted/site4.txt") == """
       specimen A
-      {four_steps}line ChRM: steps NRM through 60 mT
+      {steps(4)}line ChRM: steps NRM through 60 mT
       specimen B
-      {four_steps}# was: line ChRM: mask d
+      {steps(4)}# was: line ChRM: mask d
       line ChRM: steps NRM through 60 mT
       plane circle: steps NRM; 40 mT
       specimen C
-      {four_steps}line ChRM: steps 40 mT through 60 mT
+      {steps(4)}line ChRM: steps 40 mT through 60 mT
       # dropped: line low: mask 1f
 
       # D is from the baked contact
       specimen D
-      {four_steps}line ChRM: steps 20 mT through 60 mT
+      {steps(4)}line ChRM: steps 20 mT through 60 mT
 
       """
     expect listed_in("out/decisions.txt") == [
@@ -365,8 +360,8 @@ test "a specimen is converted once its fits are decided" with scenarios {
 }
 
 test "until then, it's reported with just its undecided fits" with scenarios {
-  a = "specimen A\n{three_steps}line low: mask 0\nline high: mask 5\n"
-  b = "specimen A\n{three_steps}line high: mask 5\n"
+  a = "specimen A\n{steps(3)}line low: mask 0\nline high: mask 5\n"
+  b = "specimen A\n{steps(3)}line high: mask 5\n"
   given = "file a.txt\nspecimen A\nline low: drop\nfile b.txt\nspecimen A\nline high: steps 20 mT through 40 mT\n"
   with_files(
     [("in/a.txt", a), ("in/b.txt", b), ("in/notes.txt", "Drilled in May.\n"), ("d.txt", given)],
@@ -421,7 +416,7 @@ fn expect_mistakes(legacy_text: Str, given: Str, lines: Str) {
 
 test "a sound fit can't be decided" with scenarios {
   expect_mistakes(
-    "specimen A\n{three_steps}line ChRM: mask 7\nline low: mask 5\n",
+    "specimen A\n{steps(3)}line ChRM: mask 7\nline low: mask 5\n",
     "file a.txt\nspecimen A\nline ChRM: steps NRM through 20 mT\nline low: drop\n",
     "  line 3: \"line ChRM: steps NRM through 20 mT\" has no rejected fit to go to: no fit of that kind and name is rejected in its specimen",
   )
@@ -429,7 +424,7 @@ test "a sound fit can't be decided" with scenarios {
 
 test "every faulty line is quoted" with scenarios {
   expect_mistakes(
-    "specimen A\n{three_steps}line gapped: mask 5\nline backward: mask 5\nplane far: mask f\nline twice: mask 5\n",
+    "specimen A\n{steps(3)}line gapped: mask 5\nline backward: mask 5\nplane far: mask f\nline twice: mask 5\n",
     """
       file a.txt
       specimen A
@@ -469,7 +464,6 @@ test "each other mistake is put in words" with scenarios {
   )
 }
 
-const two_rejected = "specimen A\n{three_steps}line ChRM: mask 5\nline low: mask 0\n"
 const cut_off = "has no line ending, so the file may be cut off. If it's whole, end the line"
 
 test "a steps line with no ending is a mistake, even if spaces or marks end it" with scenarios {
@@ -506,7 +500,7 @@ test "other lines need no ending" with scenarios {
       == CommandResult { stdout: "1 specimen converted, 0 rejected, 2 fits decided\n" }
     expect read_file("out/converted/a.txt") == """
       specimen A
-      {three_steps}# was: line ChRM: mask 5
+      {steps(3)}# was: line ChRM: mask 5
       line ChRM: steps NRM
       # dropped: line low: mask 0
 
@@ -522,12 +516,12 @@ test "a file whose name can't be written takes no decisions, even by a name that
       ("in/a", gapped),
       ("in/a ", gapped),
       ("in/a\u{1a}", gapped),
-      ("d.txt", "file a \nspecimen B\nline L: drop\n"),
+      ("d.txt", "file a \nspecimen B\nline ChRM: drop\n"),
     ],
     () => {
       expect run_command(deciding) == left_out("1 specimen converted, 2 rejected, 1 fit decided")
       expect read_file("out/converted/a") is not none
-      expect listed_in("out/decisions.txt") == ["file a", "specimen B", "line L: drop"]
+      expect listed_in("out/decisions.txt") == ["file a", "specimen B", "line ChRM: drop"]
     },
   )
 }
@@ -594,7 +588,7 @@ test "a decisions file has to be readable, and outside LEGACY" with scenarios {
   })
 }
 
-const rest_of_b = "step NRM\nstep 20 mT\nstep 40 mT\nline high: mask 6\n"
+const rest_of_b = "{steps(3)}line high: mask 6\n"
 const joined = "can't be understood, and may be two lines joined"
 
 test "a specimen line that's joined to a comment rejects the specimen above" with scenarios {
@@ -703,12 +697,6 @@ test "no line of a decisions file looks joined" with scenarios {
   )
 }
 
-fn sample(name: Str, mask: Str) -> Text { "specimen {name}\n{three_steps}line ChRM: mask {mask}\n" }
-
-fn converted_sample(name: Str, ranges: Str) -> Text {
-  "specimen {name}\n{three_steps}line ChRM: steps {ranges}\n"
-}
-
 // The name and the text of everything in a run's converted/.
 fn converted_in(out: Str) -> Map<Text, Text> {
   var found = Map<Text, Text>()
@@ -760,8 +748,6 @@ fn with_sites(scene: fn()) {
   )
 }
 
-const gap = "  line 5: line fit \"ChRM\" isn't consecutive, and is missing 20 mT"
-
 const site1_sections = """
 
   site1/data.txt: specimen A
@@ -792,8 +778,7 @@ test "a decision names its file by its path, and its worksheet can be given back
   with_sites(() => {
     write_file("d.txt", "file site2/data.txt\nspecimen A\nline ChRM: steps NRM through 40 mT\n")
     summary = "2 specimens converted, 2 rejected, 1 file skipped, 1 fit decided"
-    decided =
-      "specimen A\n{three_steps}# was: line ChRM: mask 5\nline ChRM: steps NRM through 40 mT\n"
+    decided = "specimen A\n{steps(3)}# was: line ChRM: mask 5\nline ChRM: steps NRM through 40 mT\n"
     for (out, given) in [("out2", "d.txt"), ("out3", "out2/decisions.txt")] {
       expect run_command("in {out} --subfolders --decisions {given}") == CommandResult {
         exit_code: 1,
@@ -1108,7 +1093,7 @@ test "whatever fails, OUT is whole or absent" with scenarios {
 }
 
 test "so it is with decisions and a worksheet" with scenarios {
-  with_files([("in/one", gapped), ("d.txt", "file one\nspecimen B\nline L: drop\n")], () => {
+  with_files([("in/one", gapped), ("d.txt", "file one\nspecimen B\nline ChRM: drop\n")], () => {
     check_all_or_nothing(deciding)
   })
 }
