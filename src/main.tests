@@ -5,30 +5,18 @@ import server/scenarios {
   write_file,
 }
 import unix { FileControl }
+import ./end_to_end/runs {
+  all_converted, converted_in, deciding, entering, left_out, listed_in, refusal, with_files,
+}
 import ./end_to_end/samples {
   converted_sample, gap, gapped, good, good_converted, sample, steps, two_rejected,
 }
 import ./folder_model { DrawnFile }
 
-fn with_tool(scene: fn()) {
-  scenarios.run(main, autostart: false, files: [("in/one", good)], scene)
-}
-
-fn left_out(summary: Str) -> CommandResult {
-  CommandResult {
-    exit_code: 1,
-    stdout: "{summary}. See report.txt in out for what was left out.\n",
-  }
-}
-
-fn refusal(message: Str) -> CommandResult {
-  CommandResult { exit_code: 2, stderr: "demag-ranges: {message}\n" }
-}
-
 test "a clean folder is converted, and hidden files with no specimen are ignored" with scenarios {
-  with_tool(() => {
+  with_files([("in/one", good)], () => {
     write_file("in/.DS_Store", "junk")
-    expect run_command("in out") == CommandResult { stdout: "1 specimen converted, 0 rejected\n" }
+    expect run_command("in out") == all_converted("1 specimen converted, 0 rejected")
     expect read_file("out/converted/one") == good_converted
     expect read_file("out/report.txt") == "1 specimen converted, 0 rejected\n"
     expect read_file("out/decisions.txt") is none
@@ -37,7 +25,7 @@ test "a clean folder is converted, and hidden files with no specimen are ignored
 }
 
 test "what can't be converted is reported, and the rest is converted" with scenarios {
-  with_tool(() => {
+  with_files([("in/one", good)], () => {
     write_file("in/report.txt", gapped + good)
     write_file("in/two", gapped)
     write_file("in/zone/three", good)
@@ -74,7 +62,7 @@ fn check_against_model(drawn: [DrawnFile], is_deciding: Bool, is_nested: Bool = 
   if decided > 0 { summary.add(", {decided.with_noun("fit")} decided") }
   listed = files.map(file => file.listed).join("")
 
-  scenarios.run(main, autostart: false, () => {
+  with_files([], () => {
     for file in files { write_file("in/{file.name}", file.legacy) }
     if skipped == 0 and drawn.all(file => file.blocks.is_empty()) {
       expect run_command("in out{flag}") == refusal("LEGACY has no files in it")
@@ -91,21 +79,13 @@ fn check_against_model(drawn: [DrawnFile], is_deciding: Bool, is_nested: Bool = 
       expect run_command("in {out}{flag}{option}").exit_code
         == if sections.is_empty() { 0 } else { 1 }
       expect read_file("{out}/report.txt") == "{summary}\n{sections}"
-      expect read_file_bytes("{out}/decisions.txt").map(text => without_comments(text))
-        == if listed.is_empty() { none } else { listed }
+      expect listed_in(out) == if listed.is_empty() { none } else { listed }
       for file in files {
         expect read_file_bytes("{out}/converted/{file.converted_name}") == file.converted
         expect read_file_bytes("in/{file.name}") == file.legacy
       }
     }
   })
-}
-
-fn without_comments(worksheet: [u8]) -> List<u8> {
-  worksheet.split('\n')
-    .filter(line => not line.is_empty() and not line.starts_with("#"))
-    .map(line => concat([line, "\n"]))
-    .join("")
 }
 
 test "an untidy folder gives just what the model does" (drawn: [DrawnFile; 3]) with scenarios {
@@ -133,16 +113,15 @@ test "anything that's left out is enough for exit code 1" with scenarios {
     ("in/two", "# no specimen\n"),
     ("in/zone/two", good),
   )
-  with_tool(() => {
+  with_files([("in/one", good)], () => {
     write_file(path, text)
     expect run_command("in out").exit_code == 1
   })
 }
 
 test "a mask of 129 bits is reported, though its low bits would do" with scenarios {
-  with_tool(() => {
-    fit = "line L: mask 100000000000000000000000000000001"
-    write_file("in/one", "specimen A\n{steps(3)}{fit}\n")
+  fit = "line L: mask 100000000000000000000000000000001"
+  with_files([("in/one", "specimen A\n{steps(3)}{fit}\n")], () => {
     expect run_command("in out").exit_code == 1
     expect read_file("out/converted/one") is none
     expect read_file("out/report.txt") == """
@@ -160,11 +139,9 @@ test "a note stays with the specimen below it" with scenarios {
     ("# A is weathered\nspecimen A\n{steps(3)}", "# lightning, discard\nspecimen C\n{steps(3)}")
   b = "# B is from the baked contact\nspecimen B\n{steps(3)}"
   d = "# D was cut twice\n# and remeasured\nspecimen D\n{steps(3)}"
-  with_tool(() => {
-    write_file(
-      "in/one",
-      "# Site 1\n\n{a}line L: mask 5\n\n{b}line L: mask 7\n\n{c}line L: mask 5\n\n{d}line L: mask 6\n",
-    )
+  text =
+    "# Site 1\n\n{a}line L: mask 5\n\n{b}line L: mask 7\n\n{c}line L: mask 5\n\n{d}line L: mask 6\n"
+  with_files([("in/one", text)], () => {
     expect run_command("in out") == left_out("2 specimens converted, 2 rejected")
     expect read_file("out/converted/one")
       == "# Site 1\n\n{b}line L: steps NRM through 40 mT\n\n{d}line L: steps 20 mT through 40 mT\n"
@@ -172,11 +149,11 @@ test "a note stays with the specimen below it" with scenarios {
 }
 
 test "a hidden file with specimens is converted, and keeps its name" with scenarios {
-  with_tool(() => {
+  with_files([("in/one", good)], () => {
     write_file("in/.site2.txt", good + "specimen Z\n")
     write_file("in/.DS_Store", "Bud1\n")
     write_file("in/.git/config", good)
-    expect run_command("in out") == CommandResult { stdout: "3 specimens converted, 0 rejected\n" }
+    expect run_command("in out") == all_converted("3 specimens converted, 0 rejected")
     expect read_file("out/converted/.site2.txt") == good_converted + "specimen Z\n"
     expect read_file("out/converted/one") == good_converted
     expect read_file("out/converted/{each(".DS_Store", ".git/config")}") is none
@@ -185,7 +162,7 @@ test "a hidden file with specimens is converted, and keeps its name" with scenar
 }
 
 test "a hidden file's specimen is reported, even if the folder has no other file" with scenarios {
-  with_tool(() => {
+  with_files([("in/one", good)], () => {
     write_file("bare/.site2.txt", gapped)
     expect run_command("bare out") == left_out("0 specimens converted, 1 rejected")
     expect read_file("out/report.txt") == """
@@ -202,8 +179,7 @@ const five_converted = "specimen A\n{steps(5)}line ChRM: steps NRM through 80 mT
 
 test "a file that's cut off in its last mask is reported" with scenarios {
   fit = "line ChRM: mask {"0".repeat(30)}1"
-  with_tool(() => {
-    write_file("in/one", "specimen A\n{steps(5)}{fit}f\nspecimen B\n{steps(5)}{fit}")
+  with_files([("in/one", "specimen A\n{steps(5)}{fit}f\nspecimen B\n{steps(5)}{fit}")], () => {
     expect run_command("in out") == left_out("1 specimen converted, 1 rejected")
     expect read_file("out/converted/one") == "{five_converted}\n"
     expect read_file("out/report.txt") == """
@@ -219,18 +195,16 @@ test "a file that's cut off in its last mask is reported" with scenarios {
 test "a last mask is accepted if it has 32 digits, or anything follows it" with scenarios {
   whole = "{"0".repeat(30)}1f"
   (mask, ending) = each((whole, ""), ("0x{whole}", ""), ("1f", "\n"), ("1f", "\r"), ("1f", " "))
-  with_tool(() => {
-    write_file("in/one", "specimen A\n{steps(5)}line ChRM: mask {mask}{ending}")
-    expect run_command("in out") == CommandResult { stdout: "1 specimen converted, 0 rejected\n" }
+  with_files([("in/one", "specimen A\n{steps(5)}line ChRM: mask {mask}{ending}")], () => {
+    expect run_command("in out") == all_converted("1 specimen converted, 0 rejected")
     expect read_file("out/converted/one") == "{five_converted}{ending}"
   })
 }
 
 test "a DOS end-of-file byte is ignored, and copied" with scenarios {
-  with_tool(() => {
-    write_file("in/one", good.replace("\n", "\r\n") + "\u{1a}")
+  with_files([("in/one", good.replace("\n", "\r\n") + "\u{1a}")], () => {
     write_file("in/two", "specimen B\n{steps(3)}line L: mask 3\u{1a}")
-    expect run_command("in out") == CommandResult { stdout: "2 specimens converted, 0 rejected\n" }
+    expect run_command("in out") == all_converted("2 specimens converted, 0 rejected")
     expect read_file("out/converted/one") == good_converted.replace("\n", "\r\n") + "\u{1a}"
     expect read_file("out/converted/two")
       == "specimen B\n{steps(3)}line L: steps NRM through 20 mT\u{1a}"
@@ -239,8 +213,7 @@ test "a DOS end-of-file byte is ignored, and copied" with scenarios {
 
 test "the byte-order marks of joined files are ignored, and copied" with scenarios {
   last = "\u{feff}specimen C\n{steps(3)}line L:"
-  with_tool(() => {
-    write_file("in/one", "\u{feff}{good}\u{feff}{gapped}{last} mask 6\n")
+  with_files([("in/one", "\u{feff}{good}\u{feff}{gapped}{last} mask 6\n")], () => {
     expect run_command("in out") == left_out("2 specimens converted, 1 rejected")
     expect read_file("out/converted/one")
       == "\u{feff}{good_converted}{last} steps 20 mT through 40 mT\n"
@@ -255,18 +228,10 @@ test "the byte-order marks of joined files are ignored, and copied" with scenari
 }
 
 test "a hidden file's specimen line may have marks around it" with scenarios {
-  with_tool(() => {
+  with_files([("in/one", good)], () => {
     write_file("in/.two", "\n\u{1a}\u{feff}specimen B\u{1a}")
-    expect run_command("in out") == CommandResult { stdout: "2 specimens converted, 0 rejected\n" }
+    expect run_command("in out") == all_converted("2 specimens converted, 0 rejected")
   })
-}
-
-// A worksheet's lines, apart from its comments and blank lines.
-fn listed_in(path: Str) -> List<Text> {
-  text = read_file(path) else panic("there's no worksheet")
-  text.lines()
-    .filter(line => not line.is_empty() and not line.starts_with("#"))
-    .map(line => "{line}")
 }
 
 const site4 = "specimen A\n{steps(4)}line ChRM: mask f\n"
@@ -274,20 +239,18 @@ const site4 = "specimen A\n{steps(4)}line ChRM: mask f\n"
   + "specimen C\n{steps(4)}line ChRM: mask c\nline low: mask 1f\n"
   + "# D is from the baked contact\nspecimen D\n{steps(4)}line ChRM: mask e\n"
 
-fn with_files(files: [(Str, [u8])], scene: fn()) {
-  scenarios.run(main, autostart: false, files: files, scene)
-}
-
 test "a run lists the fits that can be decided" with scenarios {
   with_files([("in/site4.txt", site4)], () => {
     expect run_command("in out") == left_out("2 specimens converted, 2 rejected")
-    expect listed_in("out/decisions.txt") == [
-      "file site4.txt",
-      "specimen B",
-      "line ChRM: undecided",
-      "specimen C",
-      "line low: undecided",
-    ]
+    expect listed_in("out")
+      == """
+        file site4.txt
+        specimen B
+        line ChRM: undecided
+        specimen C
+        line low: undecided
+
+        """.bytes
   })
 }
 
@@ -314,10 +277,8 @@ test "there's no worksheet if the faults aren't just in fits" with scenarios {
 test "a worksheet that's given back unedited changes nothing" with scenarios {
   with_files([("in/site4.txt", site4)], () => {
     _ = run_command("in out")
-    expect run_command("in out2 --decisions out/decisions.txt") == CommandResult {
-      exit_code: 1,
-      stdout: "2 specimens converted, 2 rejected. See report.txt in out2 for what was left out.\n",
-    }
+    expect run_command("in out2 --decisions out/decisions.txt")
+      == left_out("2 specimens converted, 2 rejected", "out2")
 
     for name in ["report.txt", "decisions.txt", "converted/site4.txt"] {
       expect read_file("out2/{name}") is some(text) and read_file("out/{name}") == text
@@ -325,14 +286,12 @@ test "a worksheet that's given back unedited changes nothing" with scenarios {
   })
 }
 
-const deciding = "in out --decisions d.txt"
-
 test "a specimen is converted once its fits are decided" with scenarios {
   given = "# checked against the lab book\nfile site4.txt\nspecimen C\nline low: drop\n\n"
     + "specimen B\nline ChRM: steps NRM through 60 mT\n"
   with_files([("in/site4.txt", site4), ("d.txt", given)], () => {
     expect run_command(deciding)
-      == CommandResult { stdout: "4 specimens converted, 0 rejected, 2 fits decided\n" }
+      == all_converted("4 specimens converted, 0 rejected, 2 fits decided")
     expect read_file("out/converted/site4.txt") == """
       specimen A
       {steps(4)}line ChRM: steps NRM through 60 mT
@@ -349,13 +308,15 @@ test "a specimen is converted once its fits are decided" with scenarios {
       {steps(4)}line ChRM: steps 20 mT through 60 mT
 
       """
-    expect listed_in("out/decisions.txt") == [
-      "file site4.txt",
-      "specimen B",
-      "line ChRM: steps NRM through 60 mT",
-      "specimen C",
-      "line low: drop",
-    ]
+    expect listed_in("out")
+      == """
+        file site4.txt
+        specimen B
+        line ChRM: steps NRM through 60 mT
+        specimen C
+        line low: drop
+
+        """.bytes
   })
 }
 
@@ -378,8 +339,7 @@ test "until then, it's reported with just its undecided fits" with scenarios {
         notes.txt: skipped, because it has no specimen line
 
         """
-      expect listed_in("out/decisions.txt").join("\n") + "\n"
-        == given.replace("drop", "drop\nline high: undecided")
+      expect listed_in("out") == given.replace("drop", "drop\nline high: undecided").bytes
     },
   )
 }
@@ -391,7 +351,7 @@ test "fits that share a name are decided in order" with scenarios {
     + "line c: steps 20 mT #1 through 20 mT #2; NRM through 20 mT #1\nline c: drop\n"
   with_files([("in/a.txt", text), ("d.txt", given)], () => {
     expect run_command(deciding)
-      == CommandResult { stdout: "1 specimen converted, 0 rejected, 3 fits decided\n" }
+      == all_converted("1 specimen converted, 0 rejected, 3 fits decided")
     expect read_file("out/converted/a.txt")
       == start
         + """
@@ -497,7 +457,7 @@ test "other lines need no ending" with scenarios {
     + each("", "\n# steps", "\nspecimen A", "\nfile a.txt")
   with_files([("in/a.txt", two_rejected), ("d.txt", given)], () => {
     expect run_command(deciding)
-      == CommandResult { stdout: "1 specimen converted, 0 rejected, 2 fits decided\n" }
+      == all_converted("1 specimen converted, 0 rejected, 2 fits decided")
     expect read_file("out/converted/a.txt") == """
       specimen A
       {steps(3)}# was: line ChRM: mask 5
@@ -521,7 +481,7 @@ test "a file whose name can't be written takes no decisions, even by a name that
     () => {
       expect run_command(deciding) == left_out("1 specimen converted, 2 rejected, 1 fit decided")
       expect read_file("out/converted/a") is not none
-      expect listed_in("out/decisions.txt") == ["file a", "specimen B", "line ChRM: drop"]
+      expect listed_in("out") == "file a\nspecimen B\nline ChRM: drop\n".bytes
     },
   )
 }
@@ -573,7 +533,7 @@ test "an option that's given twice is refused" with scenarios {
 }
 
 test "an operand that's spelled like an option is no repeat of it" with scenarios {
-  with_tool(() => {
+  with_files([("in/one", good)], () => {
     expect run_command("--subfolders in -- --subfolders").exit_code == 0
     expect read_file("--subfolders/converted/one") == good_converted
   })
@@ -646,7 +606,7 @@ test "a joined line is reported, though no specimen is above it" with scenarios 
   text = "# site 2\u{1a}specimen B\nstep NRM\n"
   quoted = "  line 1: \"# site 2‹1a›specimen B\" {joined}\n"
   name = each("two", ".two")
-  with_tool(() => {
+  with_files([("in/one", good)], () => {
     write_file("in/{name}", text)
     summary = "1 specimen converted, 0 rejected, 1 file skipped"
     expect run_command("in out") == left_out(summary)
@@ -680,7 +640,7 @@ test "other lines may have the word specimen in them" with scenarios {
     """
   next = "\n\u{1a}specimen subspecimen 3\nstep NRM\nstep 20 mT\nline ChRM:"
   with_files([("in/a.txt", "{start} mask 7{next} mask 3\n")], () => {
-    expect run_command("in out") == CommandResult { stdout: "2 specimens converted, 0 rejected\n" }
+    expect run_command("in out") == all_converted("2 specimens converted, 0 rejected")
     expect read_file("out/converted/a.txt")
       == "{start} steps NRM through 40 mT{next} steps NRM through 20 mT\n"
   })
@@ -692,24 +652,10 @@ test "no line of a decisions file looks joined" with scenarios {
     [("in/a.txt", "specimen A\nstep subspecimen\nstep 20 mT\nline L: mask 0\n"), ("d.txt", given)],
     () => {
       expect run_command(deciding)
-        == CommandResult { stdout: "1 specimen converted, 0 rejected, 1 fit decided\n" }
+        == all_converted("1 specimen converted, 0 rejected, 1 fit decided")
     },
   )
 }
-
-// The name and the text of everything in a run's converted/.
-fn converted_in(out: Str) -> Map<Text, Text> {
-  var found = Map<Text, Text>()
-  scenarios.main_host().edit_disk(
-    (edit disk) => for path, bytes in disk.files {
-      if path.strip_prefix("{out}/converted/") is some(name) { found[name] = bytes.utf8_lossy() }
-    }
-  )
-
-  found
-}
-
-const entering = "in out --subfolders"
 
 test "files at any depth are converted into one folder, but only with --subfolders" with scenarios {
   with_files(
@@ -726,7 +672,7 @@ test "files at any depth are converted into one folder, but only with --subfolde
       expect read_file("out/report.txt") == "{summary}\n\nsite2: skipped, because it's a folder\n"
 
       expect run_command("in out2 --subfolders")
-        == CommandResult { stdout: "3 specimens converted, 0 rejected\n" }
+        == all_converted("3 specimens converted, 0 rejected")
       expect converted_in("out2") == Map.of_pairs([
         ("site2-core1.txt", converted_sample("B", "NRM through 20 mT")),
         ("site2-redrilled-core1.txt", converted_sample("B", "20 mT through 40 mT")),
@@ -767,8 +713,10 @@ test "the report and the worksheet give paths, with a subfolder's files in its p
     expect run_command(entering) == left_out(summary)
     expect read_file("out/report.txt")
       == "{summary}\n{site1_sections}\nsite2/data.txt: specimen A\n{gap}\n"
-    expect listed_in("out/decisions.txt").filter(line => line.starts_with("file "))
-      == ["file site1/data.txt", "file site1.txt", "file site2/data.txt"]
+    expect listed_in("out")
+      == ["site1/data.txt", "site1.txt", "site2/data.txt"].flat_map(path => concat([
+        "file {path}\nspecimen A\nline ChRM: undecided\n",
+      ]))
     expect converted_in("out")
       == Map.of_pairs([("site2-data.txt", converted_sample("B", "NRM through 40 mT"))])
   })
@@ -780,11 +728,7 @@ test "a decision names its file by its path, and its worksheet can be given back
     summary = "2 specimens converted, 2 rejected, 1 file skipped, 1 fit decided"
     decided = "specimen A\n{steps(3)}# was: line ChRM: mask 5\nline ChRM: steps NRM through 40 mT\n"
     for (out, given) in [("out2", "d.txt"), ("out3", "out2/decisions.txt")] {
-      expect run_command("in {out} --subfolders --decisions {given}") == CommandResult {
-        exit_code: 1,
-        stdout: "{summary}. See report.txt in {out} for what was left out.\n",
-      }
-
+      expect run_command("in {out} --subfolders --decisions {given}") == left_out(summary, out)
       expect read_file("{out}/report.txt") == "{summary}\n{site1_sections}"
       expect converted_in(out)
         == Map.of_pairs([("site2-data.txt", decided + converted_sample("B", "NRM through 40 mT"))])
@@ -821,8 +765,7 @@ test "hidden names are treated alike at every depth, and hidden folders aren't e
       ("in/site2/.DS_Store", "Bud1\n"),
     ],
     () => {
-      expect run_command(entering)
-        == CommandResult { stdout: "2 specimens converted, 0 rejected\n" }
+      expect run_command(entering) == all_converted("2 specimens converted, 0 rejected")
       expect converted_in("out").keys().sorted() == ["site1-.core2.txt", "site1-core1.txt"]
     },
   )
@@ -854,7 +797,7 @@ test "files whose paths give the same name are all converted, and the report say
     ],
     () => {
       summary = "3 specimens converted, 0 rejected, 2 files renamed"
-      expect run_command(entering) == CommandResult { stdout: "{summary}\n" }
+      expect run_command(entering) == all_converted(summary)
       expect converted_in("out") == Map.of_pairs([
         ("a-b-c.txt", converted_sample("A", "NRM")),
         ("1~a-b-c.txt", converted_sample("B", "NRM")),
@@ -890,7 +833,7 @@ test "names that only the disk takes for the same stop the run, and OUT isn't bl
 }
 
 test "nothing is overwritten" with scenarios {
-  with_tool(() => {
+  with_files([("in/one", good)], () => {
     write_file("used/thesis", "mine")
     expect run_command("in used") == refusal("OUT has to be a new or empty folder")
     expect run_command("in {each("in", "in/new", "./in/")}")
@@ -901,7 +844,7 @@ test "nothing is overwritten" with scenarios {
 }
 
 test "a wrong LEGACY is refused" with scenarios {
-  with_tool(() => {
+  with_files([("in/one", good)], () => {
     write_file("bare/.DS_Store", "Bud1\n")
     write_file("bare/.git/config", good)
     expect run_command("nowhere out") == refusal("\"nowhere\": no such file or folder")
@@ -913,7 +856,7 @@ test "a wrong LEGACY is refused" with scenarios {
 
 test "a file that can't be read stops the run, so that no specimen goes missing" with scenarios {
   path = each("in/two", "in/.two")
-  with_tool(() => {
+  with_files([("in/one", good)], () => {
     write_file(path, good)
     scenarios.main_host().edit_disk((edit disk) => disk.denied = [path])
     expect run_command("in out") == refusal("\"{path}\": access is denied")
@@ -949,7 +892,7 @@ test "a hidden link is followed if it gives LEGACY's full path through a link" w
   with_store(() => {
     make_link("disk/in/.b", "/here/lab/in/.store/b")
     expect run_command("{each("lab/in", "/here/lab/in", "./lab//in/")} out")
-      == CommandResult { stdout: "2 specimens converted, 0 rejected\n" }
+      == all_converted("2 specimens converted, 0 rejected")
     expect read_file("out/converted/.b") == good_converted
   })
 }
@@ -967,8 +910,7 @@ test "a full path is told from LEGACY's own name, wherever else that is in it" w
   with_files([("disk/one", good), ("disk/.store/here", good)], () => {
     make_link("./here", "disk")
     make_link("disk/.b", "/here/here/.store/here")
-    expect run_command("here out2")
-      == CommandResult { stdout: "2 specimens converted, 0 rejected\n" }
+    expect run_command("here out2") == all_converted("2 specimens converted, 0 rejected")
     lock_folder("disk/.store")
     expect run_command("here out") == refusal("\"here/.b\": access is denied")
   })
@@ -996,8 +938,7 @@ test "a hidden link is ignored if its full path plainly names no file in LEGACY"
         "/here/disk/in/{"x".repeat(256)}",
       ),
     )
-    expect run_command("lab/in out")
-      == CommandResult { stdout: "1 specimen converted, 0 rejected\n" }
+    expect run_command("lab/in out") == all_converted("1 specimen converted, 0 rejected")
   })
 }
 
@@ -1072,10 +1013,10 @@ test "a chain of hidden links is only ignored if it's known to lead to no legacy
 
     fate = fate_of(chain, target, is_typed_in_full)
     expect run_command("{typed} out{if is_nested { " --subfolders" } else { "" }}") == match fate {
-      :converted => CommandResult { stdout: "2 specimens converted, 0 rejected\n" }
+      :converted => all_converted("2 specimens converted, 0 rejected")
       :stopped => refusal("\"{typed}/{name}\": access is denied")
       :skipped => left_out("1 specimen converted, 0 rejected, 1 file skipped")
-      :ignored => CommandResult { stdout: "1 specimen converted, 0 rejected\n" }
+      :ignored => all_converted("1 specimen converted, 0 rejected")
     }
 
     expect (read_file("out/converted/{name.replace("/", "-")}") == good_converted)
@@ -1086,7 +1027,7 @@ test "a chain of hidden links is only ignored if it's known to lead to no legacy
 }
 
 test "whatever fails, OUT is whole or absent" with scenarios {
-  with_tool(() => {
+  with_files([("in/one", good)], () => {
     write_file("in/two", good)
     check_all_or_nothing("in out")
   })
@@ -1115,7 +1056,7 @@ test "so it is with a hidden link, and its file isn't passed over" with scenario
 }
 
 test "two runs into one OUT act as if one ran after the other" with scenarios {
-  with_tool(() => {
+  with_files([("in/one", good)], () => {
     write_file("other/two", gapped + good)
     check_concurrent("in out", "other out", busy: ["busy"])
   })
