@@ -92,17 +92,23 @@ test "an untidy folder gives just what the model does" (drawn: [DrawnFile; 3]) w
   check_against_model(drawn, is_deciding: false)
 }
 
-test "so does one with decisions" (drawn: [DrawnFile; 3]) with scenarios {
+test "a folder with decisions gives just what the model does" (drawn: [DrawnFile; 3])
+    with scenarios {
   check_against_model(drawn, is_deciding: true)
 }
 
 // Repeated names and other faults are so common in a drawn file that few fits could be decided.
-test "so does one whose faults are all in its fits" (drawn: [DrawnFile; 3]) with scenarios {
+test "a folder whose faults are all in its fits gives just what the model does" (
+  drawn: [DrawnFile; 3],
+) with scenarios {
   check_against_model(drawn.map(file => file.with_only_fit_faults()), is_deciding: true)
 }
 
 // The model's converted bytes don't depend on where a file lies.
-test "so does one with subfolders" (drawn: [DrawnFile; 3], is_deciding: Bool) with scenarios {
+test "a folder with subfolders gives just what the model does" (
+  drawn: [DrawnFile; 3],
+  is_deciding: Bool,
+) with scenarios {
   check_against_model(drawn.map(file => file.with_only_fit_faults()), is_deciding, is_nested: true)
 }
 
@@ -320,7 +326,7 @@ test "a specimen is converted once its fits are decided" with scenarios {
   })
 }
 
-test "until then, it's reported with just its undecided fits" with scenarios {
+test "a specimen that's partly decided is reported with just its undecided fits" with scenarios {
   a = "specimen A\n{steps(3)}line low: mask 0\nline high: mask 5\n"
   b = "specimen A\n{steps(3)}line high: mask 5\n"
   given = "file a.txt\nspecimen A\nline low: drop\nfile b.txt\nspecimen A\nline high: steps 20 mT through 40 mT\n"
@@ -382,7 +388,7 @@ test "a sound fit can't be decided" with scenarios {
   )
 }
 
-test "every faulty line is quoted" with scenarios {
+test "every faulty line of a decisions file is quoted" with scenarios {
   expect_mistakes(
     "specimen A\n{steps(3)}line gapped: mask 5\nline backward: mask 5\nplane far: mask f\nline twice: mask 5\n",
     """
@@ -406,7 +412,8 @@ test "every faulty line is quoted" with scenarios {
   )
 }
 
-test "each other mistake is put in words" with scenarios {
+test "lines that are misplaced, misspelled or can't be decided each get their reason"
+    with scenarios {
   expect_mistakes(
     "specimen A\n{"step S\n".repeat(129)}line a\nline a\nline b\nline c\nspecimen B\n?\nline d\n",
     "line a: drop\nfile\nfile a.txt\nspecimen A\nline a: drop\nline b: dorp\nline c: steps S #129\n\u{1b}[2J\n"
@@ -435,7 +442,8 @@ test "a steps line with no ending is a mistake, even if spaces or marks end it" 
   )
 }
 
-test "that's its reason, whatever else is wrong with it" with scenarios {
+test "a steps line with no ending is said to be cut off, whatever else is wrong with it"
+    with scenarios {
   above = each("\n\n", "file b.txt\nspecimen A\n", "file a.txt\nspecimen A\n")
   expect_mistakes(
     two_rejected,
@@ -444,7 +452,8 @@ test "that's its reason, whatever else is wrong with it" with scenarios {
   )
 }
 
-test "it still counts among the lines for fits that share a name" with scenarios {
+test "a steps line that's cut off counts among the lines for fits that share a name"
+    with scenarios {
   expect_mistakes(
     two_rejected.replace("low", "ChRM"),
     "file a.txt\nspecimen A\nline ChRM: drop\nline ChRM: steps NRM",
@@ -452,7 +461,7 @@ test "it still counts among the lines for fits that share a name" with scenarios
   )
 }
 
-test "other lines need no ending" with scenarios {
+test "a decisions file's last line needs no ending, unless it's a steps line" with scenarios {
   given = "file a.txt\nspecimen A\nline ChRM: steps NRM{each("\n", "\r", "\r\n")}line low: drop"
     + each("", "\n# steps", "\nspecimen A", "\nfile a.txt")
   with_files([("in/a.txt", two_rejected), ("d.txt", given)], () => {
@@ -568,7 +577,8 @@ test "a specimen line that's joined to a comment rejects the specimen above" wit
   })
 }
 
-test "so does one that's joined to a step, or follows a byte-order mark" with scenarios {
+test "a specimen line that's joined to a step, or after a byte-order mark, rejects the specimen above"
+    with scenarios {
   (line, quoted) = each(
     ("step 10 mT: 3 4specimen B", "step 10 mT: 3 4specimen B"),
     ("step 10 mTspecimen\tB", "step 10 mTspecimen B"),
@@ -626,7 +636,7 @@ test "a joined line is reported, though no specimen is above it" with scenarios 
   })
 }
 
-test "other lines may have the word specimen in them" with scenarios {
+test "a line can have the word specimen in it without looking joined" with scenarios {
   start = """
     # Each specimen was cut in two
 
@@ -832,7 +842,7 @@ test "names that only the disk takes for the same stop the run, and OUT isn't bl
   })
 }
 
-test "nothing is overwritten" with scenarios {
+test "an OUT that's in use or inside LEGACY is refused, and nothing is overwritten" with scenarios {
   with_files([("in/one", good)], () => {
     write_file("used/thesis", "mine")
     expect run_command("in used") == refusal("OUT has to be a new or empty folder")
@@ -1033,20 +1043,22 @@ test "whatever fails, OUT is whole or absent" with scenarios {
   })
 }
 
-test "so it is with decisions and a worksheet" with scenarios {
+test "whatever fails in a run with decisions and a worksheet, OUT is whole or absent"
+    with scenarios {
   with_files([("in/one", gapped), ("d.txt", "file one\nspecimen B\nline ChRM: drop\n")], () => {
     check_all_or_nothing(deciding)
   })
 }
 
-test "so it is with subfolders, and no file in one is passed over" with scenarios {
+test "whatever fails in a run with subfolders, OUT has all of their files or is absent"
+    with scenarios {
   set_time_limit(120s)
   with_files([("in/a/b/c", good), ("in/a/.d", good), ("in/a-b-c", good)], () => {
     check_all_or_nothing(entering)
   })
 }
 
-test "so it is with a hidden link, and its file isn't passed over" with scenarios {
+test "whatever fails in a run with a hidden link, OUT has its file or is absent" with scenarios {
   set_time_limit(120s)
   with_store(() => {
     make_link("disk/in/.b", ".store/c")
