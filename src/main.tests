@@ -1,17 +1,15 @@
 // These tests run the real main on a simulated machine.
-import file_details
 import server/scenarios {
-  CommandResult, check_all_or_nothing, check_concurrent, read_file, read_file_bytes, run_command,
-  write_file,
+  check_all_or_nothing, check_concurrent, read_file, read_file_bytes, run_command, write_file,
 }
-import unix { FileControl }
+import ./folder_model { DrawnFile }
+import ./end_to_end/linked_folders { make_link, with_store }
 import ./end_to_end/runs {
   all_converted, converted_in, deciding, entering, left_out, listed_in, refusal, with_files,
 }
 import ./end_to_end/samples {
   converted_sample, gap, gapped, good, good_converted, sample, steps, two_rejected,
 }
-import ./folder_model { DrawnFile }
 
 test "a clean folder is converted, and hidden files with no specimen are ignored" with scenarios {
   with_files([("in/one", good)], () => {
@@ -154,33 +152,6 @@ test "a note stays with the specimen below it" with scenarios {
   })
 }
 
-test "a hidden file with specimens is converted, and keeps its name" with scenarios {
-  with_files([("in/one", good)], () => {
-    write_file("in/.site2.txt", good + "specimen Z\n")
-    write_file("in/.DS_Store", "Bud1\n")
-    write_file("in/.git/config", good)
-    expect run_command("in out") == all_converted("3 specimens converted, 0 rejected")
-    expect read_file("out/converted/.site2.txt") == good_converted + "specimen Z\n"
-    expect read_file("out/converted/one") == good_converted
-    expect read_file("out/converted/{each(".DS_Store", ".git/config")}") is none
-    expect read_file("out/report.txt") == "3 specimens converted, 0 rejected\n"
-  })
-}
-
-test "a hidden file's specimen is reported, even if the folder has no other file" with scenarios {
-  with_files([("in/one", good)], () => {
-    write_file("bare/.site2.txt", gapped)
-    expect run_command("bare out") == left_out("0 specimens converted, 1 rejected")
-    expect read_file("out/report.txt") == """
-      0 specimens converted, 1 rejected
-
-      .site2.txt: specimen B
-      {gap}
-
-      """
-  })
-}
-
 const five_converted = "specimen A\n{steps(5)}line ChRM: steps NRM through 80 mT"
 
 test "a file that's cut off in its last mask is reported" with scenarios {
@@ -230,13 +201,6 @@ test "the byte-order marks of joined files are ignored, and copied" with scenari
         line 10: line fit "ChRM" isn't consecutive, and is missing 20 mT
 
       """
-  })
-}
-
-test "a hidden file's specimen line may have marks around it" with scenarios {
-  with_files([("in/one", good)], () => {
-    write_file("in/.two", "\n\u{1a}\u{feff}specimen B\u{1a}")
-    expect run_command("in out") == all_converted("2 specimens converted, 0 rejected")
   })
 }
 
@@ -762,25 +726,6 @@ test "neither a file's own name nor its converted file's will do for its path" w
   })
 }
 
-test "hidden names are treated alike at every depth, and hidden folders aren't entered"
-    with scenarios {
-  with_files(
-    [
-      ("in/site1/core1.txt", sample("A", "7")),
-      ("in/site1/.core2.txt", sample("B", "3")),
-      ("in/site1/.DS_Store", "Bud1\n"),
-      ("in/site1/.git/config", "[core]\n"),
-      ("in/site1/.old/core3.txt", good),
-      ("in/.git/HEAD", "ref: refs/heads/main\n"),
-      ("in/site2/.DS_Store", "Bud1\n"),
-    ],
-    () => {
-      expect run_command(entering) == all_converted("2 specimens converted, 0 rejected")
-      expect converted_in("out").keys().sorted() == ["site1-.core2.txt", "site1-core1.txt"]
-    },
-  )
-}
-
 test "LEGACY is refused if it has nothing but subfolders and ignored names" with scenarios {
   with_files([("in/site1/.DS_Store", "Bud1\n"), ("in/site2/old/.DS_Store", "Bud1\n")], () => {
     expect run_command(entering) == refusal("LEGACY has no files in it")
@@ -872,167 +817,6 @@ test "a file that can't be read stops the run, so that no specimen goes missing"
     expect run_command("in out") == refusal("\"{path}\": access is denied")
     expect run_command("in/ out") == refusal("\"{path.replace("/", "//")}\": access is denied")
     expect read_file("out/converted/one") is none
-  })
-}
-
-// The tests' working folder is /here. `at` needs a slash.
-fn make_link(at: Str, target: Str) {
-  (above, own) = at.cut_last('/')
-  scenarios.main_host().edit_disk((edit disk) => with Fs, Disk, FileInfo, FileControl = edit disk {
-    holder = io.Folder.open_to_edit(system.any_path(above))
-    expect FileControl.any_link_in(target, holder.handle, own else "") is :done
-  })
-}
-
-fn lock_folder(path: Str) {
-  scenarios.main_host().edit_disk((edit disk) => with Fs, Disk, FileInfo, FileControl = edit disk {
-    file_details.chmod(system.any_path(path), 0)
-  })
-}
-
-// `lab` is a link to the folder `disk`.
-fn with_store(scene: fn()) {
-  with_files([("disk/in/one", good), ("disk/in/.store/b", good)], () => {
-    make_link("./lab", "disk")
-    scene()
-  })
-}
-
-test "a hidden link is followed if it gives LEGACY's full path through a link" with scenarios {
-  with_store(() => {
-    make_link("disk/in/.b", "/here/lab/in/.store/b")
-    expect run_command("{each("lab/in", "/here/lab/in", "./lab//in/")} out")
-      == all_converted("2 specimens converted, 0 rejected")
-    expect read_file("out/converted/.b") == good_converted
-  })
-}
-
-test "a hidden link into a folder that may not be entered stops the run" with scenarios {
-  with_store(() => {
-    make_link("disk/in/.b", ".store/b")
-    lock_folder("disk/in/.store")
-    expect run_command("disk/in out") == refusal("\"disk/in/.b\": access is denied")
-    expect read_file("out/report.txt") is none and converted_in("out").is_empty()
-  })
-}
-
-test "a full path is told from LEGACY's own name, wherever else that is in it" with scenarios {
-  with_files([("disk/one", good), ("disk/.store/here", good)], () => {
-    make_link("./here", "disk")
-    make_link("disk/.b", "/here/here/.store/here")
-    expect run_command("here out2") == all_converted("2 specimens converted, 0 rejected")
-    lock_folder("disk/.store")
-    expect run_command("here out") == refusal("\"here/.b\": access is denied")
-  })
-}
-
-test "a hidden link is reported if its full path only ends as LEGACY's does" with scenarios {
-  with_store(() => {
-    make_link("disk/in/.b", "/here/old/lab/in/{each(".store/b", "none")}")
-    expect run_command("lab/in out").exit_code == 1
-    expect read_file("out/report.txt")
-      == "1 specimen converted, 0 rejected, 1 file skipped\n\n.b: {unsure}\n"
-  })
-}
-
-test "a hidden link is ignored if its full path plainly names no file in LEGACY" with scenarios {
-  with_store(() => {
-    make_link("disk/in/.up", "/here/disk")
-    make_link(
-      "disk/in/.b",
-      each(
-        "/",
-        "/here/elsewhere",
-        "/here/mirror/in/",
-        ".up/in/.store/b/",
-        "/here/disk/in/{"x".repeat(256)}",
-      ),
-    )
-    expect run_command("lab/in out") == all_converted("1 specimen converted, 0 rejected")
-  })
-}
-
-// How a link names something in LEGACY. `mirror` is a second link to `disk`.
-type Spelling = relative | real_path | typed_path | mirrored_path | out_and_back
-type Spellings = List<Spelling> where 1 <= it.size <= 4
-
-// What the last of a chain of links names, by its path from LEGACY.
-table Target  | path: Str {
-  legacy_file | ".store/b"
-  winding     | ".store//../.linked/./b"
-  locked_file | ".locked/b"
-  other_file  | ".store/junk"
-  folder      | ".locked"
-  missing     | ".store/none/../b"
-  not_folder  | ".store/b/"
-  looping     | ".store/loop"
-  outside     | "../elsewhere"
-}
-
-type Fate = converted | stopped | skipped | ignored
-
-fn Spelling.of(self, path: Str, depth: Int) -> Text {
-  match self {
-    :relative => "../".repeat(depth) + path
-    :real_path => "/here//disk/./in/{path}"
-    :typed_path => "/here/lab/in/{path}"
-    :mirrored_path => "/here/mirror/in/{path}"
-    :out_and_back => "./{"../".repeat(depth + 1)}in/{path}"
-  }
-}
-
-fn fate_of(chain: [Spelling], target: Target, is_typed_in_full: Bool) -> Fate {
-  inside = chain[..chain.find_where(each => each is :mirrored_path | :out_and_back) else chain.size]
-  ends_in_slash = inside.size + 1 == chain.size and target.path.ends_with("/")
-  if chain.get(inside.size) is some(:mirrored_path) and not ends_in_slash { return :skipped }
-  if inside.size < chain.size or target is :outside {
-    // Only a link that can be followed to its end shows that /here is the working folder.
-    return if inside.has(:typed_path) and not is_typed_in_full { :skipped } else { :ignored }
-  }
-
-  match target {
-    :legacy_file | :winding => :converted
-    :locked_file => :stopped
-    else => :ignored
-  }
-}
-
-const unsure = "skipped, because it's a link that may lead out of LEGACY"
-
-test "a chain of hidden links is only ignored if it's known to lead to no legacy file in LEGACY" (
-  chain: Spellings,
-  target: Target,
-  is_typed_in_full: Bool,
-  is_nested: Bool,
-) with scenarios {
-  name = if is_nested { "site/.b" } else { ".b" }
-  typed = if is_typed_in_full { "/here/lab/in" } else { "lab/in" }
-  with_store(() => {
-    for path in ["disk/elsewhere", "disk/in/.locked/b"] { write_file(path, good) }
-    write_file("disk/in/.store/junk", "Bud1\n")
-    if is_nested { write_file("disk/in/site/.DS_Store", "Bud1\n") }
-    lock_folder("disk/in/.locked")
-    make_link("./mirror", "disk")
-    make_link("disk/in/.linked", ".store")
-    make_link("disk/in/.store/loop", "loop")
-    for at, spelling in chain {
-      from = if at == 0 { name } else { ".store/{at}" }
-      to = if at + 1 == chain.size { target.path } else { ".store/{at + 1}" }
-      make_link("disk/in/{from}", spelling.of(to, from.count("/")))
-    }
-
-    fate = fate_of(chain, target, is_typed_in_full)
-    expect run_command("{typed} out{if is_nested { " --subfolders" } else { "" }}") == match fate {
-      :converted => all_converted("2 specimens converted, 0 rejected")
-      :stopped => refusal("\"{typed}/{name}\": access is denied")
-      :skipped => left_out("1 specimen converted, 0 rejected, 1 file skipped")
-      :ignored => all_converted("1 specimen converted, 0 rejected")
-    }
-
-    expect (read_file("out/converted/{name.replace("/", "-")}") == good_converted)
-      == (fate is :converted)
-    expect read_file("out/report.txt").map(text => text.ends_with("\n{name}: {unsure}\n"))
-      == if fate is :stopped { none } else { fate is :skipped }
   })
 }
 
