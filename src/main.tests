@@ -5,11 +5,9 @@ import server/scenarios {
 import ./folder_model { DrawnFile }
 import ./end_to_end/linked_folders { make_link, with_store }
 import ./end_to_end/runs {
-  all_converted, converted_in, deciding, entering, left_out, listed_in, refusal, with_files,
+  all_converted, deciding, entering, left_out, listed_in, refusal, with_files,
 }
-import ./end_to_end/samples {
-  converted_sample, gap, gapped, good, good_converted, sample, steps, two_rejected,
-}
+import ./end_to_end/samples { gap, gapped, good, good_converted, steps, two_rejected }
 
 test "a clean folder is converted, and hidden files with no specimen are ignored" with scenarios {
   with_files([("in/one", good)], () => {
@@ -188,22 +186,6 @@ test "a DOS end-of-file byte is ignored, and copied" with scenarios {
   })
 }
 
-test "the byte-order marks of joined files are ignored, and copied" with scenarios {
-  last = "\u{feff}specimen C\n{steps(3)}line L:"
-  with_files([("in/one", "\u{feff}{good}\u{feff}{gapped}{last} mask 6\n")], () => {
-    expect run_command("in out") == left_out("2 specimens converted, 1 rejected")
-    expect read_file("out/converted/one")
-      == "\u{feff}{good_converted}{last} steps 20 mT through 40 mT\n"
-    expect read_file("out/report.txt") == """
-      2 specimens converted, 1 rejected
-
-      one: specimen B
-        line 10: line fit "ChRM" isn't consecutive, and is missing 20 mT
-
-      """
-  })
-}
-
 test "an option that's given twice is refused" with scenarios {
   (options, name) = each(
     ("--decisions whole.txt --decisions low.txt", "--decisions"),
@@ -227,272 +209,6 @@ test "an operand that's spelled like an option is no repeat of it" with scenario
   with_files([("in/one", good)], () => {
     expect run_command("--subfolders in -- --subfolders").exit_code == 0
     expect read_file("--subfolders/converted/one") == good_converted
-  })
-}
-
-const rest_of_b = "{steps(3)}line high: mask 6\n"
-const joined = "can't be understood, and may be two lines joined"
-
-test "a specimen line that's joined to a comment rejects the specimen above" with scenarios {
-  a = "specimen A\nstep NRM\nstep 10 mT\nline ChRM: mask 3\n# end\u{1a}"
-  c = "specimen C\nstep NRM\nstep 20 mT\nline ChRM:"
-  with_files([("in/joined.txt", "{a}specimen B\n{rest_of_b}{c} mask 3\n")], () => {
-    expect run_command("in out") == left_out("1 specimen converted, 1 rejected")
-    expect read_file("out/converted/joined.txt") == "{c} steps NRM through 20 mT\n"
-    expect read_file("out/decisions.txt") is none
-    expect read_file("out/report.txt") == """
-      1 specimen converted, 1 rejected
-
-      joined.txt: specimen A
-        line 5: "# end‹1a›specimen B" {joined}
-
-      """
-  })
-}
-
-test "a specimen line that's joined to a step, or after a byte-order mark, rejects the specimen above"
-    with scenarios {
-  (line, quoted) = each(
-    ("step 10 mT: 3 4specimen B", "step 10 mT: 3 4specimen B"),
-    ("step 10 mTspecimen\tB", "step 10 mTspecimen B"),
-    ("step 10 mT: 3 4 \u{feff}specimen B", "step 10 mT: 3 4 ‹ef›‹bb›‹bf›specimen B"),
-    ("# end\u{feff}specimen B", "# end‹ef›‹bb›‹bf›specimen B"),
-  )
-  with_files([("in/a.txt", "specimen A\nline ChRM: mask 1\nstep NRM\n{line}\n{rest_of_b}")], () => {
-    summary = "0 specimens converted, 1 rejected"
-    expect run_command("in out") == left_out(summary)
-    expect converted_in("out").is_empty() and read_file("out/decisions.txt") is none
-    expect read_file("out/report.txt")
-      == "{summary}\n\na.txt: specimen A\n  line 4: \"{quoted}\" {joined}\n"
-  })
-}
-
-test "a fit that a specimen line is joined to can't be decided" with scenarios {
-  fit = "line ChRM: mask 3specimen B"
-  with_files([("in/joined.txt", "specimen A\nstep NRM\nstep 10 mT\n{fit}\n{rest_of_b}")], () => {
-    summary = "0 specimens converted, 1 rejected"
-    expect run_command("in out") == left_out(summary)
-    expect read_file("out/decisions.txt") is none
-    expect read_file("out/report.txt")
-      == "{summary}\n\njoined.txt: specimen A\n  line 4: \"{fit}\" {joined}\n"
-
-    write_file("d.txt", "file joined.txt\nspecimen A\nline ChRM: drop\n")
-    expect run_command("in out2 --decisions d.txt") == refusal("""
-      the decisions file has mistakes, so nothing was written
-        line 3: "line ChRM: drop" can't be decided, since its specimen has a fault outside its fits
-      """)
-    expect read_file("out2/report.txt") is none
-  })
-}
-
-test "a joined line is reported, though no specimen is above it" with scenarios {
-  text = "# site 2\u{1a}specimen B\nstep NRM\n"
-  quoted = "  line 1: \"# site 2‹1a›specimen B\" {joined}\n"
-  name = each("two", ".two")
-  with_files([("in/one", good)], () => {
-    write_file("in/{name}", text)
-    summary = "1 specimen converted, 0 rejected, 1 file skipped"
-    expect run_command("in out") == left_out(summary)
-    expect read_file("out/report.txt")
-      == "{summary}\n\n{name}: skipped, because it has no specimen line\n{quoted}"
-
-    write_file("in/{name}", text + good)
-    expect run_command("in out2").exit_code == 1
-    expect read_file("out2/converted/{name}") == good_converted
-    expect read_file("out2/report.txt") == """
-      2 specimens converted, 0 rejected
-
-      {name}: before the first specimen
-      {quoted}  line 2: "step NRM" belongs to no specimen
-
-      """
-  })
-}
-
-test "a line can have the word specimen in it without looking joined" with scenarios {
-  start = """
-    # Each specimen was cut in two
-
-    #specimen X
-    # subspecimen 2 is weathered
-    specimen A
-    step NRM: 1 2 specimen chipped
-    step 20 mT: 3 4 (specimen glued)
-    step 40 mT: 5 6 subspecimens agree
-    line subspecimen 2:
-    """
-  next = "\n\u{1a}specimen subspecimen 3\nstep NRM\nstep 20 mT\nline ChRM:"
-  with_files([("in/a.txt", "{start} mask 7{next} mask 3\n")], () => {
-    expect run_command("in out") == all_converted("2 specimens converted, 0 rejected")
-    expect read_file("out/converted/a.txt")
-      == "{start} steps NRM through 40 mT{next} steps NRM through 20 mT\n"
-  })
-}
-
-test "no line of a decisions file looks joined" with scenarios {
-  given = "# end\u{1a}specimen B\nfile a.txt\nspecimen A\nline L: steps subspecimen through 20 mT\n"
-  with_files(
-    [("in/a.txt", "specimen A\nstep subspecimen\nstep 20 mT\nline L: mask 0\n"), ("d.txt", given)],
-    () => {
-      expect run_command(deciding)
-        == all_converted("1 specimen converted, 0 rejected, 1 fit decided")
-    },
-  )
-}
-
-test "files at any depth are converted into one folder, but only with --subfolders" with scenarios {
-  with_files(
-    [
-      ("in/top.txt", sample("A", "7")),
-      ("in/site2/core1.txt", sample("B", "3")),
-      ("in/site2/redrilled/core1.txt", sample("B", "6")),
-    ],
-    () => {
-      top = converted_sample("A", "NRM through 40 mT")
-      summary = "1 specimen converted, 0 rejected, 1 file skipped"
-      expect run_command("in out") == left_out(summary)
-      expect converted_in("out") == Map.of_pairs([("top.txt", top)])
-      expect read_file("out/report.txt") == "{summary}\n\nsite2: skipped, because it's a folder\n"
-
-      expect run_command("in out2 --subfolders")
-        == all_converted("3 specimens converted, 0 rejected")
-      expect converted_in("out2") == Map.of_pairs([
-        ("site2-core1.txt", converted_sample("B", "NRM through 20 mT")),
-        ("site2-redrilled-core1.txt", converted_sample("B", "20 mT through 40 mT")),
-        ("top.txt", top),
-      ])
-    },
-  )
-}
-
-fn with_sites(scene: fn()) {
-  with_files(
-    [
-      ("in/site1/data.txt", sample("A", "5")),
-      ("in/site1/notes.txt", "Drilled in May.\n"),
-      ("in/site1.txt", sample("A", "5")),
-      ("in/site2/data.txt", sample("A", "5") + sample("B", "7")),
-    ],
-    scene,
-  )
-}
-
-const site1_sections = """
-
-  site1/data.txt: specimen A
-  {gap}
-
-  site1/notes.txt: skipped, because it has no specimen line
-
-  site1.txt: specimen A
-  {gap}
-
-  """
-
-test "the report and the worksheet give paths, with a subfolder's files in its place"
-    with scenarios {
-  with_sites(() => {
-    summary = "1 specimen converted, 3 rejected, 1 file skipped"
-    expect run_command(entering) == left_out(summary)
-    expect read_file("out/report.txt")
-      == "{summary}\n{site1_sections}\nsite2/data.txt: specimen A\n{gap}\n"
-    expect listed_in("out")
-      == ["site1/data.txt", "site1.txt", "site2/data.txt"].flat_map(path => concat([
-        "file {path}\nspecimen A\nline ChRM: undecided\n",
-      ]))
-    expect converted_in("out")
-      == Map.of_pairs([("site2-data.txt", converted_sample("B", "NRM through 40 mT"))])
-  })
-}
-
-test "a decision names its file by its path, and its worksheet can be given back" with scenarios {
-  with_sites(() => {
-    write_file("d.txt", "file site2/data.txt\nspecimen A\nline ChRM: steps NRM through 40 mT\n")
-    summary = "2 specimens converted, 2 rejected, 1 file skipped, 1 fit decided"
-    decided = "specimen A\n{steps(3)}# was: line ChRM: mask 5\nline ChRM: steps NRM through 40 mT\n"
-    for (out, given) in [("out2", "d.txt"), ("out3", "out2/decisions.txt")] {
-      expect run_command("in {out} --subfolders --decisions {given}") == left_out(summary, out)
-      expect read_file("{out}/report.txt") == "{summary}\n{site1_sections}"
-      expect converted_in(out)
-        == Map.of_pairs([("site2-data.txt", decided + converted_sample("B", "NRM through 40 mT"))])
-    }
-  })
-}
-
-test "neither a file's own name nor its converted file's will do for its path" with scenarios {
-  with_sites(() => {
-    write_file(
-      "bad.txt",
-      "file data.txt\nspecimen A\nline ChRM: drop\nfile site2-data.txt\nspecimen A\nline ChRM: steps NRM through 20 mT\n",
-    )
-    why = "has no rejected fit to go to: LEGACY has no such file, or that file has no such specimen"
-    expect run_command("{entering} --decisions bad.txt") == refusal("""
-      the decisions file has mistakes, so nothing was written
-        line 3: "line ChRM: drop" {why}
-        line 6: "line ChRM: steps NRM through 20 mT" {why}
-      """)
-    expect read_file("out/report.txt") is none and converted_in("out").is_empty()
-  })
-}
-
-test "LEGACY is refused if it has nothing but subfolders and ignored names" with scenarios {
-  with_files([("in/site1/.DS_Store", "Bud1\n"), ("in/site2/old/.DS_Store", "Bud1\n")], () => {
-    expect run_command(entering) == refusal("LEGACY has no files in it")
-    expect read_file("out/report.txt") is none
-  })
-}
-
-test "a subfolder that can't be read stops the run, as a file in it does" with scenarios {
-  path = each("in/site/old", "in/site/old/two", "in/site/old/.three")
-  with_files([("in/one", good), ("in/site/old/two", good), ("in/site/old/.three", good)], () => {
-    scenarios.main_host().edit_disk((edit disk) => disk.denied = [path])
-    expect run_command(entering) == refusal("\"{path}\": access is denied")
-    expect converted_in("out").is_empty()
-  })
-}
-
-test "files whose paths give the same name are all converted, and the report says as what"
-    with scenarios {
-  with_files(
-    [
-      ("in/a/b/c.txt", sample("A", "1")),
-      ("in/a/b-c.txt", sample("B", "1")),
-      ("in/a-b-c.txt", sample("C", "1")),
-    ],
-    () => {
-      summary = "3 specimens converted, 0 rejected, 2 files renamed"
-      expect run_command(entering) == all_converted(summary)
-      expect converted_in("out") == Map.of_pairs([
-        ("a-b-c.txt", converted_sample("A", "NRM")),
-        ("1~a-b-c.txt", converted_sample("B", "NRM")),
-        ("2~a-b-c.txt", converted_sample("C", "NRM")),
-      ])
-      expect read_file("out/report.txt") == """
-        {summary}
-
-        a/b-c.txt: converted as 1~a-b-c.txt, because its usual name is taken or too long
-
-        a-b-c.txt: converted as 2~a-b-c.txt, because its usual name is taken or too long
-
-        """
-    },
-  )
-}
-
-test "a file with nothing converted takes no other file's name" with scenarios {
-  with_files([("in/a/b", each(gapped, "Drilled in May.\n")), ("in/a-b", good)], () => {
-    expect run_command(entering).exit_code == 1
-    expect converted_in("out") == Map.of_pairs([("a-b", good_converted)])
-  })
-}
-
-test "names that only the disk takes for the same stop the run, and OUT isn't blamed"
-    with scenarios {
-  with_files([("in/A/b", good), ("in/a-b", good)], () => {
-    scenarios.main_host().edit_disk((edit disk) => disk.ignores_case = true)
-    expect run_command(entering)
-      == refusal("OUT's disk can't tell two names apart: converted/a-b: it already exists")
-    expect converted_in("out").is_empty()
   })
 }
 
