@@ -1,5 +1,6 @@
-// A model of a whole run, for main.tests. It writes a folder as untidily as a lab might, and says
-// exactly what the run has to leave. Masks are short here, and model.tests has the wide ones.
+// A model of a whole run, for untidy_folders.tests. It writes a folder as untidily as a lab might,
+// and says exactly what the run has to leave. Masks are short here, and src/model.tests has the
+// wide ones.
 //
 // There are few names, so that they often repeat, and some differ only in case or by a prefix.
 const specimen_names: List<Text> = ["1a", "1A", "1a2", "SV 4: top", "K°", "step", "a#b;c", ""]
