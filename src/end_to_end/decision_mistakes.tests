@@ -83,6 +83,14 @@ test "a steps line with no ending is said to be cut off, whatever else is wrong 
   )
 }
 
+test "a decisions file that's just a cut-off steps line is quoted once, for that" with scenarios {
+  expect_mistakes(
+    "specimen A\nstep NRM\nline L: mask 0\n",
+    "line L: steps NRM",
+    "  line 1: \"line L: steps NRM\" {cut_off}",
+  )
+}
+
 test "a steps line that's cut off counts among the lines for fits that share a name"
     with scenarios {
   expect_mistakes(
@@ -93,10 +101,13 @@ test "a steps line that's cut off counts among the lines for fits that share a n
 }
 
 test "a decisions file has to be readable, and outside LEGACY" with scenarios {
-  with_files([("in/one", good), ("in/.d", ""), ("in/sub/d", "")], () => {
-    expect run_command(deciding) == refusal("\"d.txt\": no such file or folder")
-    expect run_command("in out --decisions {each("in/.d", "./in/sub/d")}")
-      == refusal("the decisions file has to be outside LEGACY")
-    expect read_file("out/report.txt") is none
-  })
+  with_files(
+    [("in/one", good), ("in/d.txt", "file one\n"), ("in/.d", ""), ("in/sub/d", "")],
+    () => {
+      expect run_command(deciding) == refusal("\"d.txt\": no such file or folder")
+      expect run_command("in out --decisions {each("in/d.txt", "in/.d", "./in/sub/d")}")
+        == refusal("the decisions file has to be outside LEGACY")
+      expect read_file("out/report.txt") is none
+    },
+  )
 }

@@ -142,6 +142,32 @@ test "files whose paths give the same name are all converted, and the report say
   )
 }
 
+test "a renamed file's number skips any that would give it another legacy file's name"
+    with scenarios {
+  with_files(
+    [
+      ("in/site2/core1.txt", sample("A", "1")),
+      ("in/site2-core1.txt", sample("B", "1")),
+      ("in/1~site2-core1.txt", sample("C", "1")),
+    ],
+    () => {
+      summary = "3 specimens converted, 0 rejected, 1 file renamed"
+      expect run_command(entering) == all_converted(summary)
+      expect converted_in("out") == Map.of_pairs([
+        ("site2-core1.txt", converted_sample("A", "NRM")),
+        ("1~site2-core1.txt", converted_sample("C", "NRM")),
+        ("2~site2-core1.txt", converted_sample("B", "NRM")),
+      ])
+      expect read_file("out/report.txt") == """
+        {summary}
+
+        site2-core1.txt: converted as 2~site2-core1.txt, because its usual name is taken or too long
+
+        """
+    },
+  )
+}
+
 test "a file with nothing converted takes no other file's name" with scenarios {
   with_files([("in/a/b", each(gapped, "Drilled in May.\n")), ("in/a-b", good)], () => {
     expect run_command(entering).exit_code == 1
