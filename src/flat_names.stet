@@ -1,7 +1,6 @@
 // Names the converted files, which all go in one folder, however deep their legacy files lie.
 import system
-
-pub const max_name_bytes = 255  // This limit comes from the usual disks.
+import ./disk_paths { max_name_bytes }
 
 pub type FlatNames {
   pub readonly usual: Set<Text>,  // one for each legacy file, even those that are still to come

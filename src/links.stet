@@ -3,8 +3,7 @@
 import file_details
 import io
 import system
-import ./flat_names { max_name_bytes }
-import ./listing
+import ./disk_paths { max_name_bytes, path_of }
 
 pub type End =
   | file     // an ordinary one
@@ -18,7 +17,7 @@ type Walk { folder: Path, link: Path, links_followed: Int = 0 }
 
 // If the link can't be followed, the failure names it, and not what was on its way.
 pub fn end_of(folder: Path, name: Str) -> End {
-  var walk = Walk { folder, link: listing.path_of(folder, name) }
+  var walk = Walk { folder, link: path_of(folder, name) }
   walk.follow(names_in(name)) catch io.Error(e) { fail io.error(walk.link, e.reason) }
 }
 
@@ -33,7 +32,7 @@ fn Walk.follow(edit self, names: [Text]) -> End {
     }
 
     reached.push(name)
-    path = listing.path_of(@folder, reached.join("/"))
+    path = path_of(@folder, reached.join("/"))
     stat = own_stat(path, name) else return :no_file
     match stat.kind {
       :folder => {}

@@ -1,6 +1,6 @@
-// Finds what a run has to convert or report. Here and in the rest of a run, a file's name is its
-// path from LEGACY, such as site2/core1.txt.
+// Finds what a run has to convert or report.
 import io
+import ./disk_paths { path_of }
 import ./layout
 import ./legacy
 import ./links
@@ -44,13 +44,6 @@ pub fn files(folder: Path, enters_subfolders: Bool) -> List<Text> {
 
 spec fn is_entered(name: Str) -> Bool {
   any entries(_, subfolder) returned _ { subfolder is some(entered) and entered == name }
-}
-
-// A link on this path can lead anywhere in `folder`, and nowhere else.
-pub fn path_of(folder: Path, name: Str) -> Path {
-  // `inside` would drop a slash at the end of `folder`, which errors quote as it was typed.
-  if not name.has('/') { return "{folder}/{name}" }
-  folder.inside(name) else panic("a name is made of the names in listings")
 }
 
 // What's directly in LEGACY, or in one subfolder, and isn't ignored.

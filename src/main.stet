@@ -7,6 +7,7 @@ import system
 import ./convert
 import ./decision_layout
 import ./decisions { Decisions }
+import ./disk_paths { path_of }
 import ./flat_names { FlatNames }
 import ./layout
 import ./listing
@@ -181,7 +182,7 @@ fn convert_file(
     return
   }
 
-  path = listing.path_of(folder, name)
+  path = path_of(folder, name)
   if io.stat(path) is some(stat) and stat.kind is not :file {
     findings.report.add_skipped_file(
       name,
