@@ -11,6 +11,12 @@ pub type End =
   | outside
   | unknown  // it has a full path, which may get to LEGACY through a linked folder
 
+// One part of a path.
+type Move =
+  | down(name: Text)
+  | up
+  | require_folder  // a link's target ends in a slash, so the name before it can't be a file's
+
 const max_links = 40  // The system takes a longer chain for a loop.
 
 type Walk { folder: Path, link: Path, links_followed: Int = 0 }
@@ -18,27 +24,27 @@ type Walk { folder: Path, link: Path, links_followed: Int = 0 }
 // If the link can't be followed, the failure names it, and not what was on its way.
 pub fn end_of(folder: Path, name: Str) -> End {
   var walk = Walk { folder, link: path_of(folder, name) }
-  walk.follow(names_in(name)) catch io.Error(e) { fail io.error(walk.link, e.reason) }
+  walk.follow(moves_in(name)) catch io.Error(e) { fail io.error(walk.link, e.reason) }
 }
 
-// `names` lead from LEGACY.
-fn Walk.follow(edit self, names: [Text]) -> End {
+// `moves` lead from LEGACY.
+fn Walk.follow(edit self, moves: [Move]) -> End {
   var reached = List<Text>()
-  for at, name in names {
-    if name == "." { continue }
-    if name == ".." {
-      _ = reached.pop() else return :outside
-      continue
-    }
-
-    reached.push(name)
-    path = path_of(@folder, reached.join("/"))
-    stat = own_stat(path, name) else return :no_file
-    match stat.kind {
-      :folder => {}
-      :link => return @follow_link(path, reached[..reached.size - 1], names[at + 1..])
-      :file if at + 1 == names.size => return :file
-      else => return :no_file
+  for at, move in moves {
+    match move {
+      :require_folder => {}  // Only a folder lets the walk get this far.
+      :up => _ = reached.pop() else return :outside
+      :down(name) => {
+        reached.push(name)
+        path = path_of(@folder, reached.join("/"))
+        stat = own_stat(path, name) else return :no_file
+        match stat.kind {
+          :folder => {}
+          :link => return @follow_link(path, reached[..reached.size - 1], moves[at + 1..])
+          :file if at + 1 == moves.size => return :file
+          else => return :no_file
+        }
+      }
     }
   }
 
@@ -46,45 +52,66 @@ fn Walk.follow(edit self, names: [Text]) -> End {
 }
 
 // The link at `path` is in the folder that `above` leads to, and `rest` comes after it.
-fn Walk.follow_link(edit self, path: Path, above: [Text], rest: [Text]) -> End {
+fn Walk.follow_link(edit self, path: Path, above: [Text], rest: [Move]) -> End {
   @links_followed += 1
   if @links_followed > max_links { return :no_file }
 
   target = system.decode_file_name(file_details.link_target(path))
-  var after = copy rest
-  if target.ends_with("/") or target.ends_with("/.") { after.insert(0, ".") }  // No file will do.
-  if target.starts_with("/") { return @follow_full_path(names_in(target), after) }
-  @follow(above + names_in(target) + after)
+  var moves = moves_in(target)
+  if target.ends_with("/") or target.ends_with("/.") { moves.push(:require_folder) }
+  if target.starts_with("/") { return @follow_full_path(moves, rest) }
+  @follow(above.map(name => Move.down(name)) + moves + rest)
 }
 
 // The runtime only follows a full path that begins with LEGACY's, either real or as it was typed.
-fn Walk.follow_full_path(edit self, target: [Text], rest: [Text]) -> End {
-  real = names_in(io.real_path(@folder))
+fn Walk.follow_full_path(edit self, target: [Move], rest: [Move]) -> End {
+  real = moves_in(io.real_path(@folder))
   if target.starts_with(real) { return @follow(target[real.size..] + rest) }
+  plain_end(target + rest, real) else @follow_typed_path(target, rest)
+}
+
+// Where a full path ends, if its spelling settles that. It doesn't begin with LEGACY's `real` one.
+fn plain_end(path: [Move], real: [Move]) -> End? {
+  if path.last() is some(:up | :require_folder) { return :no_file }
 
   // No folder on a real path is a link, so what's directly in one above LEGACY is outside.
-  whole = target + rest
-  if whole.last() is some("." | "..") { return :no_file }
-  if real.starts_with(whole[..whole.size - 1]) { return :outside }
+  if real.starts_with(path[..path.size - 1]) { :outside } else { none }
+}
 
-  typed = names_in(@folder.display()).filter(name => name != "..")
+fn Walk.follow_typed_path(edit self, target: [Move], rest: [Move]) -> End {
+  typed = moves_in(@folder.display()).filter(move => move is not :up)
   if @folder.display().starts_with("/") {
-    return if target.starts_with(typed) { @follow(whole[typed.size..]) } else { :unknown }
+    return if target.starts_with(typed) { @follow(target[typed.size..] + rest) } else { :unknown }
   }
 
-  // The working folder's path comes first, and is unknown. So try each place where it might end.
-  var guesses = List<End>()
+  // LEGACY was typed from the working folder, whose path only the runtime knows. It prints advice
+  // for programmers when it denies a link, so it's only asked if this one could stay inside.
+  ends = @possible_ends(target, rest, typed)
+  if not ends.any(end => end is :file | :no_file) { return :unknown }
+  ask_runtime(@link, could_reach_file: ends.has(:file))
+}
+
+// Wherever `typed` is in a full path, what's before it could be the working folder. This gives
+// where the link would end in each such case. It also fails for a locked folder on the way, which
+// the runtime's answer wouldn't tell from a link that leaves.
+fn Walk.possible_ends(edit self, target: [Move], rest: [Move], typed: [Move]) -> List<End> {
+  var ends = List<End>()
   for at in 0..target.size {
     if not typed.is_empty() and target[at..].starts_with(typed) {
-      guesses.push(@follow(whole[at + typed.size..]))
+      ends.push(@follow(target[at + typed.size..] + rest))
     }
   }
 
-  // The runtime can settle it, but prints a warning if it denies the link.
-  if not (guesses.has(:file) or guesses.has(:no_file)) { return :unknown }
-  stat = io.stat(@link) catch e {
+  ends
+}
+
+fn ask_runtime(link: Path, could_reach_file: Bool) -> End {
+  stat = io.stat(link) catch e {
     if e.reason is :denied { return :unknown }
-    if e.reason is :invalid and not guesses.has(:file) { return :no_file }
+
+    // The runtime calls a link invalid if it loops or has too long a name in it. But if the walk
+    // got to a file, something else went wrong, and ignoring the link could lose its specimens.
+    if e.reason is :invalid and not could_reach_file { return :no_file }
     fail e
   }
 
@@ -99,6 +126,8 @@ fn own_stat(path: Path, name: Str) -> io.Stat? {
   }
 }
 
-fn names_in(path: Str) -> List<Text> {
-  path.split('/').filter(name => name != "" and name != ".").map(name => "{name}")
+fn moves_in(path: Str) -> List<Move> {
+  path.split('/')
+    .filter(name => name != "" and name != ".")
+    .map(name => if name == ".." { Move.up } else { Move.down(name) })
 }
