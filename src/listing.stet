@@ -5,8 +5,15 @@ import ./layout
 import ./legacy
 import ./links
 
+pub data Found {
+  name: Text,
+  may_leave: Bool,  // It's a hidden link that may lead out of LEGACY, and so can't be read.
+}
+
+pub spec fn names_of(found: [Found]) -> List<Text> { found.map(each => each.name) }
+
 // Each folder's entries are in order, and a subfolder that's entered has its files in its place.
-pub fn files(folder: Path, enters_subfolders: Bool) -> List<Text> {
+pub fn files(folder: Path, enters_subfolders: Bool) -> List<Found> {
   claim if succeeds {
     any entries(_, subfolder) returned top {
       subfolder is none and (enters_subfolders or result == top)
@@ -16,7 +23,7 @@ pub fn files(folder: Path, enters_subfolders: Bool) -> List<Text> {
   // At any depth, an entry that isn't ignored is either in the result, or is listed in its turn.
   claim if succeeds {
     every entries(within, _) returned found {
-      within == folder and every name in found { result.has(name) or is_entered(name) }
+      within == folder and every entry in found { result.has(entry) or is_entered(entry.name) }
     }
   }
 
@@ -25,21 +32,21 @@ pub fn files(folder: Path, enters_subfolders: Bool) -> List<Text> {
   top = entries(folder, none)
   if not enters_subfolders { return top }
 
-  var names = List<Text>(), pending = top.reversed()
-  while pending.pop() is some(name) {
+  var done = List<Found>(), pending = top.reversed()
+  while pending.pop() is some(entry) {
     invariant every entries(within, _) returned found {
       within == folder
-        and every each in found { names.has(each) or pending.has(each) or is_entered(each) }
+        and every each in found { done.has(each) or pending.has(each) or is_entered(each.name) }
     }
 
-    if io.stat_no_follow(path_of(folder, name)) is some(own) and own.kind is :folder {
-      pending.append(entries(folder, name).reversed())
+    if io.stat_no_follow(path_of(folder, entry.name)) is some(own) and own.kind is :folder {
+      pending.append(entries(folder, entry.name).reversed())
     } else {
-      names.push(name)
+      done.push(entry)
     }
   }
 
-  names
+  done
 }
 
 spec fn is_entered(name: Str) -> Bool {
@@ -47,32 +54,37 @@ spec fn is_entered(name: Str) -> Bool {
 }
 
 // What's directly in LEGACY, or in one subfolder, and isn't ignored.
-fn entries(folder: Path, subfolder: Str?) -> List<Text> {
+fn entries(folder: Path, subfolder: Str?) -> List<Found> {
   // Nothing is passed over, unless it's to be ignored.
   claim if succeeds {
     any all_entries(within, listed) returned all {
       within == folder
         and listed == subfolder
-        and result.filter(name => not is_hidden(name)) == all.filter(name => not is_hidden(name))
-        and (every name in result { result.count_of(name) <= all.count_of(name) })
-        and every name in all { result.has(name) or is_ignored(folder, name) returned true }
+        and names_of(result).filter(name => not is_hidden(name))
+          == all.filter(name => not is_hidden(name))
+        and (every name in names_of(result) {
+          names_of(result).count_of(name) <= all.count_of(name)
+        })
+        and every name in all {
+          names_of(result).has(name) or look_at(folder, name) returned none
+        }
     }
   }
 
-  found = all_entries(folder, subfolder)
-  var names = List<Text>()
-  for at, name in found {
-    invariant names.filter(each => not is_hidden(each))
-      == found[..at].filter(each => not is_hidden(each))
-    invariant every each: Text { names.count_of(each) <= found[..at].count_of(each) }
-    invariant every each in found[..at] {
-      names.has(each) or is_ignored(folder, each) returned true
+  names = all_entries(folder, subfolder)
+  var found = List<Found>()
+  for at, name in names {
+    invariant names_of(found).filter(each => not is_hidden(each))
+      == names[..at].filter(each => not is_hidden(each))
+    invariant every each: Text { names_of(found).count_of(each) <= names[..at].count_of(each) }
+    invariant every each in names[..at] {
+      names_of(found).has(each) or look_at(folder, each) returned none
     }
 
-    if not is_ignored(folder, name) { names.push(name) }
+    if look_at(folder, name) is some(entry) { found.push(entry) }
   }
 
-  names
+  found
 }
 
 fn all_entries(folder: Path, subfolder: Str?) -> List<Text> {
@@ -104,23 +116,27 @@ fn is_hidden(name: Str) -> Bool {
   (name.cut_last('/').1 else name).starts_with(".")
 }
 
-// True of what other programs leave in a folder, such as .DS_Store and .git.
-fn is_ignored(folder: Path, name: Str) -> Bool {
-  claim if not is_hidden(name) { succeeds and not result }
+// Returns none for a name that's to be ignored, as .DS_Store and .git are.
+fn look_at(folder: Path, name: Str) -> Found? {
+  claim if not is_hidden(name) { succeeds and result is some(found) and not found.may_leave }
+  claim if succeeds and result is some(found) { found.name == name }
 
   // An ordinary file is only ignored once it has been read, and found to have no sign of a
   // specimen.
-  claim if succeeds and result {
+  claim if succeeds and result is none {
     hidden_end(folder, name) returned :no_file
       or hidden_end(folder, name) returned :outside
       or any io.read returned all { not layout.may_have_specimens(layout.file_lines(all)) }
   }
 
-  if not is_hidden(name) { return false }
+  if not is_hidden(name) { return Found { name, may_leave: false } }
   match hidden_end(folder, name) {
-    :file => not legacy.may_have_specimens(io.read(path_of(folder, name)))
-    :no_file | :outside => true
-    :unknown => false
+    :file if legacy.may_have_specimens(io.read(path_of(folder, name))) => Found {
+      name,
+      may_leave: false,
+    }
+    :file | :no_file | :outside => none
+    :unknown => Found { name, may_leave: true }
   }
 }
 
@@ -132,9 +148,4 @@ fn hidden_end(folder: Path, name: Str) -> links.End {
     :file => :file
     else => :no_file
   }
-}
-
-// Such a link can't be read, and is reported since it may have specimens.
-pub fn is_hidden_link_that_may_leave(folder: Path, name: Str) -> Bool {
-  is_hidden(name) and hidden_end(folder, name) is :unknown
 }

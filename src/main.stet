@@ -10,7 +10,7 @@ import ./decisions { Decisions }
 import ./disk_paths { path_of }
 import ./flat_names { FlatNames }
 import ./layout
-import ./listing
+import ./listing { Found }
 import ./mistakes { FaultyLines, Mistakes }
 import ./report { Report }
 import ./worksheet { Worksheet }
@@ -63,8 +63,8 @@ fn convert_folder(
     to == out and io.is_within(out, folder) returned false
   }
 
-  names = listing.files(folder, enters_subfolders)
-  if names.is_empty() { fail error.other("LEGACY has no files in it") }
+  files = listing.files(folder, enters_subfolders)
+  if files.is_empty() { fail error.other("LEGACY has no files in it") }
   if io.is_within(out, folder) { fail error.other("OUT has to be outside LEGACY") }
 
   written = if decisions_file is some(path) { read_decisions(path, folder) } else { List<u8>() }
@@ -79,7 +79,7 @@ fn convert_folder(
 
   var report = Report.new()
   file_trees.save_tree_with(out, options, (edit tree) => {
-    report = convert_files(folder, names, given, edit tree) catch error.Error(e) {
+    report = convert_files(folder, files, given, edit tree) catch error.Error(e) {
       // Some disks ignore case. Without this, OUT would be blamed for not being empty.
       if enters_subfolders and e.code == "exists" {
         fail error.other(
@@ -110,9 +110,9 @@ fn read_decisions(path: Path, folder: Path) -> List<u8> {
 // What a run gathers from all of its files.
 data Findings { report: Report, worksheet: Worksheet, mistakes: Mistakes, flat_names: FlatNames }
 
-fn convert_files(folder: Path, names: [Text], given: Decisions, edit tree: TreeWriter) -> Report {
+fn convert_files(folder: Path, files: [Found], given: Decisions, edit tree: TreeWriter) -> Report {
   claim if succeeds {
-    every name in names { convert_file(folder, name, given, _, _) returned _ }
+    every file in files { convert_file(folder, file, given, _, _) returned _ }
   }
 
   claim if succeeds {
@@ -123,11 +123,11 @@ fn convert_files(folder: Path, names: [Text], given: Decisions, edit tree: TreeW
     report: Report.new(),
     worksheet: Worksheet.new(),
     mistakes: Mistakes.new(given),
-    flat_names: FlatNames.new(names),
+    flat_names: FlatNames.new(files.map(file => file.name)),
   }
 
   tree.add_folder("converted")
-  for name in names { convert_file(folder, name, given, edit tree, edit findings) }
+  for file in files { convert_file(folder, file, given, edit tree, edit findings) }
 
   // A mistake can only be ruled out once every file has been read. Failing discards the new folder.
   findings.mistakes.check(given)
@@ -138,32 +138,32 @@ fn convert_files(folder: Path, names: [Text], given: Decisions, edit tree: TreeW
 
 fn convert_file(
   folder: Path,
-  name: Str,
+  file: Found,
   given: Decisions,
   edit tree: TreeWriter,
   edit findings: Findings,
 ) {
   // Unless the file is reported as skipped, it's read, and all that it holds is converted.
   claim if succeeds {
-    Report.add_skipped_file(_, name, _) called or io.read returned _
+    Report.add_skipped_file(_, file.name, _) called or io.read returned _
   }
 
   claim after io.read returned all { convert.from_bytes(all, _) called }
 
   // It gets the decisions that name it, and no other file's.
   claim before convert.from_bytes(_, own) {
-    own == given.fit_lines.filter(line => line.file == system.raw_name_bytes(name))
+    own == given.fit_lines.filter(line => line.file == system.raw_name_bytes(file.name))
   }
 
   // The result goes to both the report and the new folder, and just once.
   claim after convert.from_bytes returned found {
-    Report.add_file(_, name, found.conversion) called
+    Report.add_file(_, file.name, found.conversion) called
   }
 
   claim after convert.from_bytes returned found {
     fails or found.conversion.converted.is_empty() or any save(_, to, saved) returned _ {
       (any FlatNames.give(_, named) returned flat_name {
-        named == name and to == "converted/{flat_name}"
+        named == file.name and to == "converted/{flat_name}"
       })
         and found.conversion.contents() is some(whole)
         and saved == whole
@@ -172,12 +172,14 @@ fn convert_file(
 
   // The report says where to find a file that didn't get its usual name.
   claim after FlatNames.give returned flat_name {
-    flat_name == flat_names.usual_name(name) or Report.add_renamed_file(_, name, flat_name) called
+    flat_name == flat_names.usual_name(file.name)
+      or Report.add_renamed_file(_, file.name, flat_name) called
   }
 
   claim save.calls.size <= 1 and Report.add_file.calls.size <= 1
 
-  if listing.is_hidden_link_that_may_leave(folder, name) {
+  name = file.name
+  if file.may_leave {
     findings.report.add_skipped_file(name, "it's a link that may lead out of LEGACY")
     return
   }
