@@ -14,15 +14,27 @@ pub type Wish =
   | undecided
   | unknown
 
+// What a line says, whatever is above it.
+pub type Content =
+  | blank
+  | comment
+  | file(name: [u8])
+  | specimen(name: [u8])
+  | fit(kind: Kind, name: [u8], wish: Wish)
+  | unknown
+
+pub data Line {
+  bytes: [u8],
+  content: Content,
+  is_in_specimen: Bool,  // A `file` line and then a `specimen` line are above it.
+}
+
 // A fit's line, with the names from the nearest `file` and `specimen` lines above it.
 pub data FitLine { number: Int, file: [u8], specimen: [u8], kind: Kind, name: [u8], wish: Wish }
 
-pub type Flaw = unknown_line | no_name | no_specimen_above | cut_off
-
 pub type Decisions {
-  pub readonly lines: List<[u8]>,
+  pub readonly lines: List<Line>,
   pub readonly fit_lines: List<FitLine>,
-  pub readonly flaws: Map<Int, Flaw>,  // the lines that no legacy file could make sound, by number
   by_file: Map<List<u8>, List<FitLine>>,
 }
   claim every line in @fit_lines { @by_file.has(line.file) }
@@ -40,9 +52,9 @@ pub fn parse(bytes: [u8]) -> Decisions {
   }
 
   lines = legacy.file_lines(bytes)
-  var fit_lines = List<FitLine>(), flaws = Map<Int, Flaw>()
+  var parsed = List<Line>(), fit_lines = List<FitLine>()
   var file_above: [u8]? = none, specimen_above: [u8]? = none
-  for index, line in lines {
+  for index, written in lines {
     invariant file_above == decision_layout.last_file(lines[..index])
     invariant specimen_above == decision_layout.last_specimen(lines[..index])
     invariant every found in fit_lines {
@@ -58,36 +70,24 @@ pub fn parse(bytes: [u8]) -> Decisions {
         or any found in fit_lines { found.number == at + 1 }
     }
 
-    number = index + 1
-    (keyword, rest) = legacy.cut_word(padding.trim(line))
-    match legacy.parse_as_one_line(line) {
-      :blank | :comment => {}
-      :unknown if keyword == "file".bytes => {
-        if rest.is_empty() { flaws[number] = :no_name }
-        file_above = rest
+    content = parse_line(written)
+    is_in_specimen = file_above is not none and specimen_above is not none
+    parsed.push(Line { bytes: written, content, is_in_specimen })
+    match content {
+      :blank | :comment | :unknown => {}
+      :file(name) => {
+        file_above = name
         specimen_above = none
       }
-      :specimen(name) => {
-        if name.is_empty() { flaws[number] = :no_name }
-        specimen_above = name
+      :specimen(name) => specimen_above = name
+      :fit(kind, name, wish) => if file_above is some(file) and specimen_above is some(specimen) {
+        fit_lines.push(FitLine { number: index + 1, file, specimen, kind, name, wish })
       }
-      :fit(fit) => {
-        wish =
-          parse_wish(rest.cut(':').1 else "", has_ending: not legacy.ending_of(line).is_empty())
-        if file_above is some(file) and specimen_above is some(specimen) {
-          fit_lines.push(FitLine { number, file, specimen, kind: fit.kind, name: fit.name, wish })
-        } else {
-          flaws[number] = :no_specimen_above
-        }
-
-        if wish is :cut_off { flaws[number] = :cut_off }
-      }
-      :step(_) | :joined | :unknown => flaws[number] = :unknown_line
     }
   }
 
   by_file = fit_lines.group_by(line => copy line.file)
-  Decisions { lines, fit_lines, flaws, by_file }
+  Decisions { lines: parsed, fit_lines, by_file }
 }
 
 // The fits' lines for one legacy file, in order. `name` is its bytes on the disk.
@@ -95,6 +95,19 @@ pub fn Decisions.for_file(self, name: [u8]) -> List<FitLine> {
   claim result == @fit_lines.filter(line => line.file == name)
 
   @by_file.get(name) else []
+}
+
+// `written` is a whole line, with its ending.
+fn parse_line(written: [u8]) -> Content {
+  line = padding.trim(written)
+  if line.is_empty() { return :blank }
+  if line.starts_with("#") { return :comment }
+  (keyword, rest) = legacy.cut_word(line)
+  if keyword == "file".bytes { return :file(rest) }
+  if keyword == "specimen".bytes { return :specimen(rest) }
+
+  (kind, name, details) = legacy.cut_fit(keyword, rest) else return :unknown
+  :fit(kind, name, parse_wish(details, has_ending: not legacy.ending_of(written).is_empty()))
 }
 
 fn parse_wish(details: [u8], has_ending: Bool) -> Wish {

@@ -1,8 +1,10 @@
+import ./mistakes { is_well_formed }
+
 test "a fit's line goes by the nearest file and specimen" {
   text = "file a\nspecimen A\nline 1: drop\nspecimen B\nline 2: drop\n"
     + "file b\nspecimen A\nline 3: drop\nfile a\nspecimen A\nline 4: drop\n"
   decisions = parse(text)
-  expect decisions.flaws.is_empty()
+  expect is_well_formed(decisions)
   expect decisions.for_file("a").map(line => concat([line.specimen, line.name])).join(" ")
     == "A1 B2 A4".bytes
   expect decisions.for_file("b").map(line => line.number) == [8]
@@ -13,7 +15,7 @@ test "endings, spaces, marks and comments are as in a legacy file" {
   end = each("\n", "\r\n", "\r", " \u{1a}\n\u{feff}\t")
   text = "\u{feff}# file b{end}file\t a: #1{end}{end}specimen  S 1{end}plane\thigh T :steps\tNRM; 5 \u{1a}{end}"
   decisions = parse(text)
-  expect decisions.flaws.is_empty()
+  expect is_well_formed(decisions)
   expect decisions.fit_lines == [
     FitLine {
       number: 5,
@@ -35,23 +37,4 @@ test "what may follow a fit's colon" {
   expect parse_wish("steps", has_ending) == if has_ending { :unknown } else { :cut_off }
   expect parse_wish(each("", "Drop", "drop it", "drop # why", "mask 3", "NRM"), has_ending)
     is :unknown
-}
-
-test "a fit's line needs a file and then a specimen" {
-  above = each(
-    "\n\n\n",
-    "file a\n\n\n",
-    "specimen A\n\n\n",
-    "specimen A\nfile a\n\n",
-    "file a\nspecimen A\nfile b\n",
-  )
-  text = above + "line L: drop\n"
-  expect parse(text).flaws == Map.of_pairs([(4, Flaw.no_specimen_above)])
-  expect parse(text).fit_lines.is_empty()
-}
-
-test "any other line is a flaw" {
-  expect parse(each("step NRM", "File a", "files a", "line : drop", "drop")).flaws.get(1)
-    == :unknown_line
-  expect parse(each("file", "specimen \u{1a}")).flaws.get(1) == :no_name
 }

@@ -278,8 +278,8 @@ fn parse_line(written: [u8]) -> Content {
   if looks_joined { :joined } else { content }
 }
 
-// This never finds a line joined, and is how a decisions file is read.
-pub fn parse_as_one_line(written: [u8]) -> Content {
+// What a line says if it isn't two that were joined.
+fn parse_as_one_line(written: [u8]) -> Content {
   claim layout.says_as_one_line(written, result)
 
   line = padding.trim(written)
@@ -287,16 +287,21 @@ pub fn parse_as_one_line(written: [u8]) -> Content {
   if line.starts_with("#") { return :comment }
   (keyword, rest) = cut_word(line)
   if keyword == "specimen".bytes { return :specimen(rest) }
+  if keyword == "step".bytes { return :step(rest.cut(':').0.trim()) }
 
-  (name, details) = rest.cut(':')
-  if keyword == "step".bytes { return :step(name.trim()) }
-
-  kind = fits.Kind.all.first_where(kind => kind.name.bytes == keyword) else return :unknown
-  if name.trim().is_empty() { return :unknown }
+  (kind, name, details) = cut_fit(keyword, rest) else return :unknown
 
   // Only a file's last line can have nothing after its text, not even an ending.
   ends_file = padding.trim_end(written).size == written.size
-  :fit(Fit { kind, name: name.trim(), mask: parse_mask(details else "", ends_file) })
+  :fit(Fit { kind, name, mask: parse_mask(details, ends_file) })
+}
+
+// Given a line's first word and the rest of it, returns its fit's kind, its name and what follows
+// its colon, or none if the line names no fit.
+pub fn cut_fit(keyword: [u8], rest: [u8]) -> (fits.Kind, [u8], [u8])? {
+  kind = try fits.Kind.all.first_where(kind => kind.name.bytes == keyword)
+  (name, details) = rest.cut(':')
+  if name.trim().is_empty() { none } else { (kind, name.trim(), details else "") }
 }
 
 // Reads what follows a fit's colon, as in " mask 0x3c".

@@ -14,6 +14,7 @@ pub data RejectedFit { line: Line, fit: Fit }
 pub data Decidable { name: [u8], labels: List<Label>, fits: List<RejectedFit> }
 
 pub type Refusal =
+  | cut_off
   | unknown_wish
   | other_faults  // its specimen has a fault outside its fits
   | no_fit
@@ -186,7 +187,8 @@ fn judge_line(
   if line_count < namesakes.size { return :refused(:too_few(namesakes.size)) }
   target = namesakes.get(place) else return :refused(:taken)
   match line.wish {
-    :cut_off | :unknown => :refused(:unknown_wish)
+    :cut_off => :refused(:cut_off)
+    :unknown => :refused(:unknown_wish)
     :undecided => :undecided
     :drop => :decides(target.line.number, :drop)
     :steps(ranges) => {

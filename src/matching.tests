@@ -29,6 +29,10 @@ test "fits that share a kind and name take a line each, in order, or none" {
     == [:undecided, :refused(:unknown_wish), :decides(8, :drop), :refused(:taken)]
 }
 
+test "a steps line with no ending is refused for being cut off" {
+  expect verdicts("line a: mask 5\n", "line a: steps NRM") == [:refused(:cut_off)]
+}
+
 test "a specimen with a fault outside its fits takes no line" {
   fault = each("?\n", "step a;b\n", "step a\u{1a}: 1\n", "specimen A\n")
   expect verdicts("line a: mask 5\n{fault}", "line a: drop") == [:refused(:other_faults)]
