@@ -8,12 +8,12 @@ import ./convert
 import ./decision_layout
 import ./decisions { Decisions }
 import ./disk_paths { path_of }
+import ./findings { Findings }
 import ./flat_names { FlatNames }
 import ./layout
 import ./listing { Found }
-import ./mistakes { FaultyLines, Mistakes }
+import ./mistakes { FaultyLines }
 import ./report { Report }
-import ./worksheet { Worksheet }
 
 // Rewrites the hex step masks in a folder of legacy lab files as named ranges of steps.
 data Options {
@@ -107,9 +107,6 @@ fn read_decisions(path: Path, folder: Path) -> List<u8> {
   written
 }
 
-// What a run gathers from all of its files.
-data Findings { report: Report, worksheet: Worksheet, mistakes: Mistakes, flat_names: FlatNames }
-
 fn convert_files(folder: Path, files: [Found], given: Decisions, edit tree: TreeWriter) -> Report {
   claim if succeeds {
     every file in files { convert_file(folder, file, given, _, _) returned _ }
@@ -119,13 +116,7 @@ fn convert_files(folder: Path, files: [Found], given: Decisions, edit tree: Tree
     last save(_, to, contents) returned _ and to == "report.txt" and contents == result.text()
   }
 
-  var findings = Findings {
-    report: Report.new(),
-    worksheet: Worksheet.new(),
-    mistakes: Mistakes.new(given),
-    flat_names: FlatNames.new(files.map(file => file.name)),
-  }
-
+  var findings = Findings.new(files.map(file => file.name), given)
   tree.add_folder("converted")
   for file in files { convert_file(folder, file, given, edit tree, edit findings) }
 
@@ -178,34 +169,31 @@ fn convert_file(
 
   claim save.calls.size <= 1 and Report.add_file.calls.size <= 1
 
-  name = file.name
-  if file.may_leave {
-    findings.report.add_skipped_file(name, "it's a link that may lead out of LEGACY")
-    return
-  }
-
-  path = path_of(folder, name)
-  if io.stat(path) is some(stat) and stat.kind is not :file {
-    findings.report.add_skipped_file(
-      name,
-      if stat.kind is :folder { "it's a folder" } else { "it isn't an ordinary file" },
-    )
+  if why_skipped(folder, file) is some(why) {
+    findings.report.add_skipped_file(file.name, why)
     return
   }
 
   // A file that can't be read ends the run, since its specimens couldn't be accounted for.
-  bytes = io.read(path)
-  outcome = convert.from_bytes(bytes, given.for_file(system.raw_name_bytes(name)))
-  findings.report.add_file(name, outcome.conversion)
-  findings.worksheet.add_file(name, outcome.matching)
-  findings.mistakes.add_file(outcome.matching)
+  bytes = io.read(path_of(folder, file.name))
+  outcome = convert.from_bytes(bytes, given.for_file(system.raw_name_bytes(file.name)))
+  findings.add_file(file.name, outcome)
   if outcome.conversion.contents() is some(contents) {
-    flat_name = findings.flat_names.give(name)
-    if flat_name != flat_names.usual_name(name) {
-      findings.report.add_renamed_file(name, flat_name)
-    }
-
+    flat_name = findings.give_name(file.name)
     save(edit tree, "converted/{flat_name}", contents)
+  }
+}
+
+// Returns none for a file that's to be read.
+fn why_skipped(folder: Path, file: Found) -> Text? {
+  if file.may_leave { return "it's a link that may lead out of LEGACY" }
+
+  // If it's missing, reading it will say so.
+  stat = try io.stat(path_of(folder, file.name))
+  match stat.kind {
+    :file => none
+    :folder => "it's a folder"
+    else => "it isn't an ordinary file"
   }
 }
 
