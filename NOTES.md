@@ -1,7 +1,9 @@
 # Notes
 
 ## Open questions about the spec
-None.
+- If OUT's disk ignores case, two converted files' names can clash. With `--subfolders`, the error names
+  the file. Without it, the error says that OUT has to be a new or empty folder, which misleads. Should
+  it name the file then too?
 
 ## Rules that must always hold
 1. A converted fit uses just the steps that I chose: its ranges give back the same mask.

@@ -13,6 +13,7 @@ import ./flat_names { FlatNames }
 import ./layout
 import ./listing { Found }
 import ./mistakes { FaultyLines }
+import ./out_folder { Taken, save }
 import ./report { Report }
 
 // Rewrites the hex step masks in a folder of legacy lab files as named ranges of steps.
@@ -69,28 +70,9 @@ fn convert_folder(
 
   written = if decisions_file is some(path) { read_decisions(path, folder) } else { List<u8>() }
   given = decisions.parse(written)
-  options = system.TreeOptions {
-    max_total_bytes: Size.largest(),
-    max_entries: Size.largest(),
-    allow_control_chars: true,
-    allow_empty_target: true,
-    mode: 0o666,
-  }
 
   var report = Report.new()
-  file_trees.save_tree_with(out, options, (edit tree) => {
-    report = convert_files(folder, files, given, edit tree) catch error.Error(e) {
-      // Some disks ignore case. Without this, OUT would be blamed for not being empty.
-      if enters_subfolders and e.code == "exists" {
-        fail error.other(
-          "OUT's disk can't tell two names apart: {system.unquoted_line(e.operator_message())}"
-        )
-      }
-
-      fail e
-    }
-  })
-
+  out_folder.create(out, (edit tree) => { report = convert_files(folder, files, given, edit tree) })
   report
 }
 
@@ -197,10 +179,6 @@ fn why_skipped(folder: Path, file: Found) -> Text? {
   }
 }
 
-fn save(edit tree: TreeWriter, name: Str, contents: [u8]) {
-  tree.add_file(name, add => add(contents))
-}
-
 fn read_options() -> Options {
   options = cli.read<Options>("demag-ranges", reject_repeats: true)
 
@@ -235,7 +213,10 @@ fn main() -> u8 {
         return 2
       }
       io.Error(failure) => "{failure}"
-      error.Error { code: "exists", .. } => "OUT has to be a new or empty folder"
+      Taken(:name(clash)) if options.subfolders => clash.operator_message()
+
+      // Blaming OUT for a clash of names is an open question in NOTES.md.
+      Taken(:out | :name(_)) => "OUT has to be a new or empty folder"
       error.Error(failure) => failure.operator_message()
     }
 
