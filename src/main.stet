@@ -179,17 +179,22 @@ fn why_skipped(folder: Path, file: Found) -> Text? {
   }
 }
 
+// No option may be given twice.
 fn read_options() -> Options {
   options = cli.read<Options>("demag-ranges", reject_repeats: true)
 
-  // That lets a flag be repeated. Whatever follows `--` is an operand.
-  words = Env.args()
-  end = words.find_where(word => word == "--") else words.size
-  if words[..end].count(word => word == "--subfolders") > 1 {
+  // `reject_repeats` only covers an option that takes a value, so the flag is counted here.
+  if times_given("--subfolders") > 1 {
     fail cli.invalid("demag-ranges", "--subfolders was given twice")
   }
 
   options
+}
+
+fn times_given(flag: Str) -> Int {
+  words = Env.args()
+  end = words.find_where(word => word == "--") else words.size  // Only operands follow that.
+  words[..end].count(word => word == flag)
 }
 
 fn main() -> u8 {
