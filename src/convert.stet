@@ -4,7 +4,7 @@ import ./decision_rules
 import ./decisions { FitLine }
 import ./fits
 import ./layout
-import ./legacy { Entry, Fit, Line, Specimen }
+import ./legacy { Content, Entry, Fit, Line, Specimen }
 import ./matching { Matching }
 import ./padding
 import ./rules
@@ -326,28 +326,20 @@ fn rewrite_entry(
       }
     }
 
-    reasons: List<Reason> = match line.content {
-      :blank | :comment => []
-      :joined => [:joined_line]
-      :unknown => [:unknown_line]
-      :specimen(name) if name.is_empty() => [:unnamed_specimen]
-      :specimen(_) => if first_use is some(number) { [:repeated_specimen(number)] } else { [] }
-      :step(name) => step_faults(name)
-      :fit(fit) => match rewrite_fit(line, fit, decided.get(line.number), labels, ending) {
-        :written(text) => {
-          bytes.extend(text)
-          continue
-        }
-        :refused(reasons) => reasons
-      }
+    spec above = bytes
+    reasons = if line.content is :fit(fit) {
+      rewrite_fit(line, fit, decided.get(line.number), labels, ending, edit bytes)
+    } else {
+      bytes.extend(line.bytes)
+      other_faults(line.content, first_use)
     }
 
     prove reasons.is_empty() == rules.is_sound_line(line, entry, is_repeat, decided)
+    prove if reasons.is_empty() { bytes == above + rules.converted_line(line, entry, decided) }
     prove if reasons.size > 0 {
       rules.is_owed_reason(reasons[0], rules.as_decided(line, decided), labels)
     }
 
-    bytes.extend(line.bytes)
     spec before = problems
     problems.append(reasons.map(reason => Problem { line, reason }))
     prove if reasons.size > 0 {
@@ -358,7 +350,19 @@ fn rewrite_entry(
   problems
 }
 
-pub fn step_faults(name: [u8]) -> List<Reason> {
+// What's wrong with any line but a fit's. No decision can put these right.
+pub fn other_faults(content: Content, first_use: Int?) -> List<Reason> {
+  match content {
+    :blank | :comment | :fit(_) => []
+    :joined => [:joined_line]
+    :unknown => [:unknown_line]
+    :specimen(name) if name.is_empty() => [:unnamed_specimen]
+    :specimen(_) => if first_use is some(number) { [:repeated_specimen(number)] } else { [] }
+    :step(name) => step_faults(name)
+  }
+}
+
+fn step_faults(name: [u8]) -> List<Reason> {
   var reasons = List<Reason>()
   if not step_names.is_usable(name) { reasons.push(:unusable_step_name) }
   if padding.ends_in_mark(name) { reasons.push(:step_name_ends_in_mark) }
@@ -375,31 +379,37 @@ pub fn step_labels(entry: Entry) -> List<Label> {
   }))
 }
 
-type FitOutcome = written(List<u8>) | refused(List<Reason>)
-
-// Writes the lines that take the place of a fit's. Those that are new get `ending`.
+// Adds the lines that take the place of a fit's to `bytes`, or returns the fit's faults. Lines that
+// are new get `ending`.
 fn rewrite_fit(
   line: Line,
   fit: Fit,
   decision: Decision?,
   labels: [Label],
   ending: [u8],
-) -> FitOutcome {
+  edit bytes: List<u8>,
+) -> List<Reason> {
   from fit
 
-  (above, chosen) = match decision {
-    none => (List<u8>(), fit)
-    some(:steps(mask)) =>
-      (concat(["# was: ", padding.trim(line.bytes), ending]), Fit { ..fit, mask: :bits(mask) })
-
-    // The blank line keeps this comment from becoming the next specimen's note.
-    some(:drop) =>
-      return :written(concat(["# dropped: ", padding.trim(line.bytes), ending, ending]))
+  chosen = match decision {
+    none => fit
+    some(:steps(mask)) => {
+      bytes.extend(concat(["# was: ", padding.trim(line.bytes), ending]))
+      Fit { ..fit, mask: :bits(mask) }
+    }
+    some(:drop) => {
+      // The blank line keeps this comment from becoming the next specimen's note.
+      bytes.extend(concat(["# dropped: ", padding.trim(line.bytes), ending, ending]))
+      return []
+    }
   }
 
   match fit_ranges(chosen, labels) {
-    :written(ranges) => :written(above + with_ranges(line.bytes, ranges))
-    :refused(reasons) => :refused(reasons)
+    :ranges(text) => {
+      bytes.extend(with_ranges(line.bytes, text))
+      []
+    }
+    :refused(reasons) => reasons
   }
 }
 
@@ -407,10 +417,12 @@ pub fn fit_faults(fit: Fit, labels: [Label]) -> List<Reason> {
   from fit
 
   match fit_ranges(fit, labels) {
-    :written(_) => []
+    :ranges(_) => []
     :refused(reasons) => reasons
   }
 }
+
+type FitOutcome = ranges(text: List<u8>) | refused(List<Reason>)
 
 fn fit_ranges(fit: Fit, labels: [Label]) -> FitOutcome {
   from fit
@@ -418,8 +430,8 @@ fn fit_ranges(fit: Fit, labels: [Label]) -> FitOutcome {
   // A refusal with no reason would let the fit through with its mask.
   claim if result is :refused(reasons) { not reasons.is_empty() }
 
-  claim (result is :written(_)) == rules.is_sound_fit(fit, labels.size)
-  claim if result is :written(text) { text == rules.ranges_of(fit, labels) }
+  claim (result is :ranges(_)) == rules.is_sound_fit(fit, labels.size)
+  claim if result is :ranges(text) { text == rules.ranges_of(fit, labels) }
   claim if result is :refused(reasons) { rules.is_owed_reason(reasons[0], :fit(fit), labels) }
 
   mask = match fit.mask {
@@ -429,7 +441,7 @@ fn fit_ranges(fit: Fit, labels: [Label]) -> FitOutcome {
   }
 
   match fits.judge(fit.kind, mask, labels.size) {
-    :accepted(ranges) => :written(step_names.ranges_text(ranges, labels))
+    :accepted(ranges) => :ranges(step_names.ranges_text(ranges, labels))
     :no_steps => :refused([:no_steps(fit)])
     :rejected(faults) => {
       var reasons = List<Reason>()

@@ -3,7 +3,7 @@ import ./convert { Decided, Decision }
 import ./decision_rules
 import ./decisions { FitLine }
 import ./fits
-import ./legacy { Content, Entry, Fit, Line, Specimen }
+import ./legacy { Entry, Fit, Line, Specimen }
 import ./named_ranges { RangeError }
 import ./rules
 import ./step_names { Label }
@@ -218,14 +218,9 @@ fn is_accepted(fit: Fit, step_count: Size) -> Bool {
 fn has_other_faults(specimen: Specimen) -> Bool {
   claim result == not decision_rules.has_only_fit_faults(specimen)
 
-  specimen.entries.size > 1 or specimen.entries[0].lines.any(line => is_other_fault(line.content))
-}
-
-fn is_other_fault(content: Content) -> Bool {
-  match content {
-    :blank | :comment | :fit(_) => false
-    :joined | :unknown => true
-    :specimen(name) => name.is_empty()
-    :step(name) => not convert.step_faults(name).is_empty()
-  }
+  // A second entry repeats the specimen's name.
+  specimen.entries.size > 1
+    or specimen.entries[0].lines.any(
+      line => not convert.other_faults(line.content, first_use: none).is_empty()
+    )
 }
