@@ -10,6 +10,8 @@ import ./padding
 import ./rules
 import ./step_names { Label }
 
+part proofs/convert
+
 pub type Reason =
   | unknown_line
   | joined_line
@@ -98,92 +100,13 @@ pub fn from_bytes(bytes: [u8], given: [FitLine] = []) -> Outcome {
 
   parsed = legacy.parse(bytes)
   matched = matching.file(parsed, given)
-  decided = matched.decided
+  conversion = file(parsed, matched.decided)
 
-  // Each specimen comes from a `specimen` line, and each name on such a line has one specimen.
-  prove every specimen in parsed.specimens {
-    layout.specimen_name(lines[layout.start_of(specimen.entries[0])]) == specimen.name
-  }
-
-  prove every name: [u8] {
-    parsed.specimens.count(specimen => specimen.name == name)
-      == if layout.has_specimen(lines, name) { 1 } else { 0 }
-  } by {
-    prove layout.has_specimen(lines, name)
-      == any specimen in parsed.specimens { specimen.name == name }
-  }
-
-  // A repeated name gives a second entry, whose first line is a fault.
-  prove every specimen in parsed.specimens {
-    if layout.repeats_specimen(lines, specimen.name) { not rules.is_sound(specimen, decided) }
-  } by {
-    prove not rules.is_sound_line(specimen.entries[1].lines[0], specimen.entries[1], true, decided)
-  }
-
-  // Any specimen would keep its notes, and one that a cut or a join falls in is unsound.
-  prove every specimen in parsed.specimens {
-    rules.converted_specimen(specimen, decided)
-      .starts_with(layout.noted_specimen_line(lines, layout.first_use_of(specimen)))
-  } by {
-    rules.converted_specimen_keeps_its_notes(lines, specimen, decided)
-  }
-
-  prove every specimen in parsed.specimens {
-    every entry in specimen.entries {
-      if layout.ends_in_short_mask(lines)
-          and not decided.has(lines.size)
-          and not layout.has_any_specimen(lines[layout.start_of(entry) + 1..]) {
-        not rules.is_sound(specimen, decided)
-      }
-    }
-  } by {
-    rules.cut_entry_is_unsound(lines, entry, decided)
-  }
-
-  prove every specimen in parsed.specimens {
-    every entry in specimen.entries {
-      if layout.has_joined_line_below(lines, layout.start_of(entry)) {
-        not rules.is_sound(specimen, decided)
-      }
-    }
-  } by {
-    rules.joined_entry_is_unsound(lines, entry, decided)
-  }
-
-  prove every specimen in parsed.specimens {
-    every entry in specimen.entries {
-      every line in entry.lines {
-        if decided.get(line.number) is some(decision) {
-          decision_rules.was_decided(given, specimen, line.number, decision)
-        }
-      }
-    }
-  } by {
-    spec decision = decided.get(line.number) else :drop
-    prove every owner in parsed.specimens {
-      if decision_rules.was_decided(given, owner, line.number, decision) {
-        owner.name == specimen.name
-      }
-    } by {
-      decision_rules.decision_stays_in_its_specimen(
-        lines, given, owner, entry, line.number, decision,
-      )
-    }
-  }
-
-  conversion = file(parsed, decided)
-
-  // Those facts carry over, since each converted specimen comes from a sound one.
-  spec sound = parsed.specimens.filter(specimen => rules.is_sound(specimen, decided))
-  prove every at, converted in conversion.converted {
-    any specimen in parsed.specimens {
-      specimen.name == converted.name
-        and rules.is_sound(specimen, decided)
-        and converted.bytes == rules.converted_specimen(specimen, decided)
-    }
-  } by {
-    prove parsed.specimens.has(sound[at]) and rules.is_sound(sound[at], decided)
-  }
+  proof each_name_has_one_specimen(bytes, parsed)
+  proof specimens_keep_their_notes(bytes, parsed, matched.decided)
+  proof repeats_cuts_and_joins_are_unsound(bytes, parsed, matched.decided)
+  proof decisions_stay_in_their_specimens(bytes, parsed, given, matched.decided)
+  proof converted_specimens_were_sound(parsed, matched.decided, conversion)
 
   Outcome { conversion, matching: matched }
 }
