@@ -41,21 +41,28 @@ These are the ones that neither SPEC.md nor README.md gives.
 - A specimen may have no fits, or more than 128 steps, though a mask reaches only the first 128.
 - A fit's mask counts all of its specimen's steps, even those that are listed below the fit.
 - A line or plane fit of just one step is accepted. Whether a fit is good science isn't judged.
-- A line that looks joined is never a note or a heading. The space or tab after its `specimen` counts
-  even at the line's end.
+- A line that looks joined starts no specimen, and is never a note or a heading. The space or tab after
+  its `specimen` counts even at the line's end. A `specimen` line never looks joined.
 - A converted file has no masks, so if it's converted again, its fits are reported and not misread.
 
 ### Folders and links
-- Pipes, links to folders and files with no specimen are skipped, and the report lists them. A subfolder
-  that's entered is never reported or counted, even if it's empty.
-- A file that can't be read stops the run, and nothing is written. That goes for a hidden file too, and
-  for a link out of LEGACY that isn't hidden.
-- A hidden link to a folder that I may not enter is ignored, though one into it stops the run, whatever
-  is there. A chain of more than 40 links counts as a loop.
+- Pipes and files with no specimen are skipped, and the report lists them. A subfolder that's entered is
+  never reported or counted, even if it's empty.
+- A link to a file may lead anywhere in LEGACY. A hidden link that's broken or loops is ignored, and a
+  chain of more than 40 links counts as a loop.
+- A file or a subfolder that can't be read stops the run, with an error that names it, and nothing is
+  written. That goes for a hidden file too, for a link out of LEGACY that isn't hidden, and for a hidden
+  link that a locked folder or a failing disk keeps from being followed, whatever is at its end. A hidden
+  link to the locked folder itself is ignored.
+- A full path, in a hidden link or in a link on its way, is followed if it begins with LEGACY's real
+  path, or with LEGACY as it was typed in full. If LEGACY was typed as `lab/in`, it's also followed if it
+  begins with the working folder's real path and then `lab/in`, but it's skipped if it goes on to leave.
+  Any other is ignored if it ends in a slash or names something directly in a folder above LEGACY, and is
+  otherwise skipped.
 - LEGACY is refused if it has nothing but ignored names in it, or with `--subfolders`, nothing but those
   and subfolders.
-- OUT has to be new or empty, in a folder that exists, and can't be named as `.`. An empty one is
-  replaced, so it can lose permissions that were set for sharing it with a group.
+- OUT has to be in a folder that exists, and can't be named as `.`. An empty one is replaced, so it can
+  lose permissions that were set for sharing it with a group.
 
 ### Results
 - A file with nothing converted gets no converted file and takes no name, so deciding its fits can
@@ -69,12 +76,15 @@ These are the ones that neither SPEC.md nor README.md gives.
   that has no fit to list writes no worksheet.
 
 ### Decisions
+- Line endings, marks and names work as in legacy files, but no line looks joined.
+- A decisions file that can't be read stops the run.
 - A file or a specimen may be named more than once, and its fits' lines add up. A `file` or `specimen`
   line needs a name, but one with no fit's line below it needn't match anything.
 - A `file` line ends the `specimen` line above it, so a fit's line directly below one is a mistake.
 - Every fit's line needs a fit to go to, and counts among the lines for fits that share a kind and name,
   even if it's `undecided` or cut off. If those lines are too few, each is a mistake. If they're too
   many, the extra ones are.
-- A `steps` line with no ending is said to be cut off, whatever else is wrong with it.
+- A `steps` line with no ending is said to be cut off, whatever else is wrong with it. Spaces or marks
+  at its end are no ending. Other lines need none.
 - A range may begin and end at the same step. A step whose name is shared needs its number, as in
   `20 mT #2`, and any other can't have one.
